@@ -1,0 +1,16 @@
+# Notes
+
+## Open questions
+- **Which percentile?** The spec doesn't say how ties count. The caller chooses, and by default half of a tie counts as beaten, so a lone entry is at 50.
+- **Which tiers get the spare entries?** When a group doesn't divide evenly, the best tiers are the larger ones, as with SQL's NTILE.
+- **Do newcomers compete with each other?** No. Each is ranked as if it alone had been added after the last entry.
+- **What makes an entry unrankable?** The comparison can't compare it with itself, as with a missing score or a NaN.
+
+## Rules that must always hold
+1. Every entry gets its own answer, in the place where I passed it, and only the unrankable ones go without.
+2. Equal entries get equal ranks, under every convention except ordinal.
+3. A better entry never ranks behind a worse one, and never lands in a worse tier.
+4. Fractional ranks are exact, and add up to the same total as ordinal ones.
+5. Tiers that respect ties never split one.
+6. My rank depends only on the rankable entries of my own group.
+7. A newcomer is told the rank that it would really get.
