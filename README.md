@@ -1,0 +1,2 @@
+# ranking
+Ranks, percentiles and tiers for entries that may tie.

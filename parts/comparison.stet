@@ -1,0 +1,18 @@
+// How a caller says which of two entries is better.
+
+part of ranking
+
+// How the first of two entries did against the second. An entry that's incomparable with itself is
+// unrankable.
+pub type Comparison = better | tied | worse | incomparable
+
+// Compares scores such as race times. A missing score or a NaN is incomparable.
+pub fn lower_wins<Score: Ordered>(first: Score?, second: Score?) -> Comparison {
+  (some(a), some(b)) = (first, second) else return :incomparable
+  if a < b { :better } else if b < a { :worse } else if a == b { :tied } else { :incomparable }
+}
+
+// Compares scores such as points. A missing score or a NaN is incomparable.
+pub fn higher_wins<Score: Ordered>(first: Score?, second: Score?) -> Comparison {
+  lower_wins(second, first)
+}

@@ -1,0 +1,5 @@
+// Ranks, percentiles and tiers for entries that may tie.
+
+pub module
+
+part parts/comparison
