@@ -2,4 +2,4 @@
 
 pub module
 
-part parts/comparison
+part parts/comparison, parts/standing

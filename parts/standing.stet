@@ -1,0 +1,44 @@
+// Where one entry stands in its group, and the numbers that follow from that alone.
+
+part of ranking
+
+// Counts the other rankable entries of an entry's group.
+pub data Standing {
+  ahead: Size,           // The better entries.
+  distinct_ahead: Size,  // The same, but each tie among them counts once.
+  tied_earlier: Size,    // The equal entries that were passed before this one.
+  tied_later: Size,      // The equal entries that were passed after it.
+  behind: Size,          // The worse entries.
+}
+
+// Each comment gives the ranks of four runners, two of whom share second place.
+pub type Convention =
+  | competition  // 1, 2, 2, 4
+  | dense        // 1, 2, 2, 3
+  | ordinal      // 1, 2, 3, 4, where a tie goes by the order in which its entries were passed.
+  | fractional   // 1, 2.5, 2.5, 4, which is the mean of a tie's ordinal ranks.
+
+// The best rank is 1. A mean of consecutive numbers is whole or ends in .5, so one place is exact.
+pub type Rank = Decimal(1)
+
+// A whole rank prints as "2", where a plain Decimal would print "2.0".
+pub Rank is Shown {
+  fn text(self) -> Text { @text().without_trailing_zeros() }
+}
+
+// The number of rankable entries in the group, including this one.
+pub fn Standing.group_size(self) -> Int { @ahead + @tie_size() + @behind }
+
+// The number of entries that share this place, including this one.
+pub fn Standing.tie_size(self) -> Int { @tied_earlier + 1 + @tied_later }
+
+pub fn Standing.rank(self, convention: Convention) -> Rank {
+  match convention {
+    :competition => Rank(@ahead + 1)
+    :dense => Rank(@distinct_ahead + 1)
+    :ordinal => Rank(@ahead + @tied_earlier + 1)
+    :fractional => Rank(@ahead + 1) + half_a_place * (@tie_size() - 1)
+  }
+}
+
+const half_a_place: Rank = 0.5
