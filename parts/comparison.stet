@@ -16,3 +16,17 @@ pub fn lower_wins<Score: Ordered>(first: Score?, second: Score?) -> Comparison {
 pub fn higher_wins<Score: Ordered>(first: Score?, second: Score?) -> Comparison {
   lower_wins(second, first)
 }
+
+// The comparison doesn't put the entries in one order, so any ranks would be arbitrary. These are
+// the indexes of the entries at which that showed.
+pub data InconsistentComparison { first: Size, second: Size }
+
+InconsistentComparison is Shown {
+  fn text(self) -> Text {
+    "the comparison gives no consistent order to entries {@first} and {@second}"
+  }
+}
+
+fn is_rankable<Entry>(entry: Entry, compare: fn(Entry, Entry) -> Comparison) -> Bool {
+  compare(entry, entry) != :incomparable
+}
