@@ -1,40 +1,52 @@
 // Ranks, percentiles and tiers for entries that may tie.
 //
 // Each function returns a list with one answer for each entry, at that entry's index. The answer
-// for an unrankable entry is none, and that entry isn't counted in any other's.
+// for an unrankable entry is none, and that entry isn't counted in any other's. Entries compete
+// only with those for which `group` returns an equal key, and `group` is only asked about rankable
+// ones.
 
 pub module
 
 part parts/comparison, parts/lineup, parts/standing
 
 // Returns each entry's rank.
-pub fn ranks<Entry>(
+pub fn ranks<Entry, Group: Key + Copy>(
   entries: [Entry],
   compare: fn(Entry, Entry) -> Comparison,
   convention: Convention,
+  group: fn(Entry) -> Group = one_group,
 ) -> List<Rank?> fails InconsistentComparison {
-  standings(entries, compare).map(standing => standing?.rank(convention))
+  standings(entries, compare, group).map(standing => standing?.rank(convention))
 }
 
 // Returns where each entry stands. To show several numbers for each, call this once and ask each
 // Standing for them.
-pub fn standings<Entry>(
+pub fn standings<Entry, Group: Key + Copy>(
   entries: [Entry],
   compare: fn(Entry, Entry) -> Comparison,
+  group: fn(Entry) -> Group = one_group,
 ) -> List<Standing?> fails InconsistentComparison {
   var found = List<Standing?>.filled(entries.size, none)
-  line_up(entries, rankable_indexes(entries, compare), compare).write_standings(edit found)
+  for _, members in members_by_group(entries, compare, group) {
+    line_up(entries, members, compare).write_standings(edit found)
+  }
+
   found
 }
 
-fn rankable_indexes<Entry>(
+// The default for `group`, under which all entries compete with each other.
+pub fn one_group<Entry>(_entry: Entry) -> Bool { true }
+
+// Returns the indexes of each group's rankable entries, in rising order.
+fn members_by_group<Entry, Group: Key + Copy>(
   entries: [Entry],
   compare: fn(Entry, Entry) -> Comparison,
-) -> List<Size> {
-  var indexes = List<Size>()
+  group: fn(Entry) -> Group,
+) -> Map<Group, List<Size>> {
+  var groups = Map<Group, List<Size>>()
   for index, entry in entries {
-    if is_rankable(entry, compare) { indexes.push(index) }
+    if is_rankable(entry, compare) { groups.get_or_insert(group(entry), []).push(index) }
   }
 
-  indexes
+  groups
 }
