@@ -19,6 +19,16 @@ pub fn ranks<Entry, Group: Key + Copy>(
   standings(entries, compare, group).map(standing => standing?.rank(convention))
 }
 
+// Returns each entry's percentile, from 0 to 100, which is higher for a better entry.
+pub fn percentiles<Entry, Group: Key + Copy>(
+  entries: [Entry],
+  compare: fn(Entry, Entry) -> Comparison,
+  rule: PercentileRule = :midpoint,
+  group: fn(Entry) -> Group = one_group,
+) -> List<F64?> fails InconsistentComparison {
+  standings(entries, compare, group).map(standing => standing?.percentile(rule))
+}
+
 // Returns where each entry stands. To show several numbers for each, call this once and ask each
 // Standing for them.
 pub fn standings<Entry, Group: Key + Copy>(

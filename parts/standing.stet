@@ -42,3 +42,21 @@ pub fn Standing.rank(self, convention: Convention) -> Rank {
 }
 
 const half_a_place: Rank = 0.5
+
+// Which share of its group an entry's percentile measures.
+pub type PercentileRule =
+  | below        // The worse entries, so the last place is at 0.
+  | at_or_below  // Those and the entry's whole tie, itself included, so the first is at 100.
+  | midpoint     // Those and half of its tie, so a group's mean is 50.
+
+// Returns a number from 0 to 100, which is higher for a better entry.
+pub fn Standing.percentile(self, rule: PercentileRule = :midpoint) -> F64 {
+  halves = match rule {
+    :below => 2 * @behind
+    :at_or_below => 2 * (@behind + @tie_size())
+    :midpoint => 2 * @behind + @tie_size()
+  }
+
+  // Dividing last rounds only once, so that 7 in 100 is exactly 7.
+  50.0 * F64(halves) / F64(@group_size())
+}
