@@ -7,7 +7,7 @@
 
 pub module
 
-part parts/comparison, parts/lineup, parts/standing
+part parts/comparison, parts/lineup, parts/standing, parts/tier
 
 // Returns each entry's rank.
 pub fn ranks<Entry, Group: Key + Copy>(
@@ -27,6 +27,17 @@ pub fn percentiles<Entry, Group: Key + Copy>(
   group: fn(Entry) -> Group = one_group,
 ) -> List<F64?> fails InconsistentComparison {
   standings(entries, compare, group).map(standing => standing?.percentile(rule))
+}
+
+// Divides each group into `count` tiers, and returns each entry's. The best tier is 1.
+pub fn tiers<Entry, Group: Key + Copy>(
+  entries: [Entry],
+  compare: fn(Entry, Entry) -> Comparison,
+  count: TierCount,
+  ties: TieRule,
+  group: fn(Entry) -> Group = one_group,
+) -> List<Int?> fails InconsistentComparison {
+  standings(entries, compare, group).map(standing => standing?.tier(count, ties))
 }
 
 // Returns where each entry stands. To show several numbers for each, call this once and ask each
