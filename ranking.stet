@@ -55,6 +55,41 @@ pub fn standings<Entry, Group: Key + Copy>(
   found
 }
 
+// Returns the rank that each newcomer would get if it alone were added after the last entry.
+pub fn newcomer_ranks<Entry, Group: Key + Copy>(
+  entries: [Entry],
+  newcomers: [Entry],
+  compare: fn(Entry, Entry) -> Comparison,
+  convention: Convention,
+  group: fn(Entry) -> Group = one_group,
+) -> List<Rank?> fails InconsistentComparison {
+  newcomer_standings(entries, newcomers, compare, group).map(standing => standing?.rank(convention))
+}
+
+// Returns where each newcomer would stand if it alone were added after the last entry. Each call
+// sorts the groups that its newcomers join, so ask about many in one call.
+pub fn newcomer_standings<Entry, Group: Key + Copy>(
+  entries: [Entry],
+  newcomers: [Entry],
+  compare: fn(Entry, Entry) -> Comparison,
+  group: fn(Entry) -> Group = one_group,
+) -> List<Standing?> fails InconsistentComparison {
+  groups = members_by_group(entries, compare, group)
+  var lineups = Map<Group, Lineup>(), found = List<Standing?>()
+  for index, newcomer in newcomers {
+    if not is_rankable(newcomer, compare) {
+      found.push(none)
+      continue
+    }
+
+    key = group(newcomer)
+    lineup = lineups.get_or_insert_by(key, () => line_up(entries, groups.get(key) else [], compare))
+    found.push(lineup.standing_of_newcomer(entries, newcomer, entries.size + index, compare))
+  }
+
+  found
+}
+
 // The default for `group`, under which all entries compete with each other.
 pub fn one_group<Entry>(_entry: Entry) -> Bool { true }
 

@@ -18,7 +18,7 @@ pub fn higher_wins<Score: Ordered>(first: Score?, second: Score?) -> Comparison 
 }
 
 // The comparison doesn't put the entries in one order, so any ranks would be arbitrary. These are
-// the indexes of the entries at which that showed.
+// the indexes of the entries at which that showed. Newcomers are numbered on from the last entry.
 pub data InconsistentComparison { first: Size, second: Size }
 
 InconsistentComparison is Shown {

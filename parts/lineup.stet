@@ -61,3 +61,37 @@ fn Lineup.write_standings(self, edit standings: [Standing?]) {
     }
   }
 }
+
+// Returns where a rankable newcomer would stand if it were passed after all the entries. A failure
+// calls it by `index`.
+fn Lineup.standing_of_newcomer<Entry>(
+  self,
+  entries: [Entry],
+  newcomer: Entry,
+  index: Size,
+  compare: fn(Entry, Entry) -> Comparison,
+) -> Standing fails InconsistentComparison {
+  if compare(newcomer, newcomer) != :tied {
+    fail InconsistentComparison { first: index, second: index }
+  }
+
+  starts = @bounds[..@bounds.size - 1]
+  tie = starts.partition_point(start => compare(entries[@order[start]], newcomer) == :better)
+  start = @bounds[tie]
+  var end = start
+  if tie < starts.size {
+    match compare(entries[@order[start]], newcomer) {
+      :tied => end = @bounds[tie + 1]
+      :worse => {}
+      :better | :incomparable => fail InconsistentComparison { first: @order[start], second: index }
+    }
+  }
+
+  Standing {
+    ahead: start,
+    distinct_ahead: tie,
+    tied_earlier: end - start,
+    tied_later: 0,
+    behind: @order.size - end,
+  }
+}

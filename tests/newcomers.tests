@@ -1,0 +1,57 @@
+import ranking { Convention, InconsistentComparison, Rank, Standing, lower_wins }
+import ./model { Runner }
+
+fn would_rank(times: [Int?], newcomers: [Int?], convention: Convention) -> List<Rank?> {
+  ranking.newcomer_ranks(times, newcomers, (a, b) => lower_wins(a, b), convention)
+}
+
+test "a newcomer may lead, tie, come between, trail or be unrankable" {
+  times: List<Int?> = [30, 20, none, 10, 20]
+  newcomers: List<Int?> = [5, 20, 25, 99, none]
+  expect would_rank(times, newcomers, :competition) == [1, 2, 4, 5, none]
+  expect would_rank(times, newcomers, :dense) == [1, 2, 3, 4, none]
+  expect would_rank(times, newcomers, :ordinal) == [1, 4, 4, 5, none]
+  expect would_rank(times, newcomers, :fractional) == [1, 3, 4, 5, none]
+}
+
+test "newcomers don't compete with each other" {
+  expect would_rank([], [7, 3, 7], each(Convention.all)) == [1, 1, 1]
+}
+
+fn expect_real_standings(runners: [Runner], newcomers: [Runner]) {
+  found = ranking.newcomer_standings(
+    runners,
+    newcomers,
+    (a, b) => lower_wins(a.seconds, b.seconds),
+    group: runner => runner.heat,
+  )
+
+  expect found == newcomers.map(newcomer => model.standing_of(runners + [newcomer], runners.size))
+}
+
+test "a newcomer stands where it would if it were added" (
+  runners: List<Runner>,
+  newcomers: List<Runner>,
+) {
+  expect_real_standings(runners, newcomers)
+}
+
+test "a newcomer stands where it would in a crowd" {
+  expect_real_standings(model.crowd(1, 500), model.crowd(2, 60))
+}
+
+test "a newcomer that can't be compared with an entry is refused" {
+  expect ranking.newcomer_standings([1], [1, 2], (a, b) => if a == b {
+    :tied
+  } else {
+    :incomparable
+  }) fails InconsistentComparison { first: 0, second: 2 }
+}
+
+test "a newcomer that beats itself is refused" {
+  expect ranking.newcomer_standings(
+    List<Int>(),
+    [1],
+    (_, _) => :better,
+  ) fails InconsistentComparison { first: 0, second: 0 }
+}
