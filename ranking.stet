@@ -8,6 +8,7 @@
 pub module
 
 part parts/comparison, parts/lineup, parts/standing, parts/tier
+part proofs/standing
 
 // Returns each entry's rank.
 pub fn ranks<Entry, Group: Key + Copy>(

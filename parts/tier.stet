@@ -14,6 +14,8 @@ pub type TieRule =
 
 // Returns a tier from 1, which is the best, to `count`.
 pub fn Standing.tier(self, count: TierCount, ties: TieRule) -> Int {
+  claim 1 <= result <= count
+
   position_in_tie = match ties {
     :promote => 0
     :demote => @tie_size() - 1
@@ -28,6 +30,8 @@ pub fn Standing.tier(self, count: TierCount, ties: TieRule) -> Int {
 // evenly, the best tiers get one entry more, as with SQL's NTILE.
 fn tier_at(position: Int, size: Int, count: TierCount) -> Int {
   require 0 <= position < size
+  claim 1 <= result <= count
+  claim tier_start(result, size, count) <= position < tier_start(result + 1, size, count)
 
   small_size = size / count
   large_tiers = size % count
@@ -36,4 +40,9 @@ fn tier_at(position: Int, size: Int, count: TierCount) -> Int {
   } else {
     (position - large_tiers) / small_size + 1
   }
+}
+
+// The number of positions in the tiers before this one.
+spec fn tier_start(tier: Int, size: Int, count: TierCount) -> Int {
+  (tier - 1) * (size / count) + min(tier - 1, size % count)
 }
