@@ -7,8 +7,8 @@
 
 pub module
 
-part parts/comparison, parts/lineup, parts/standing, parts/tier
-part proofs/standing
+part parts/comparison, parts/definitions, parts/lineup, parts/standing, parts/tier
+part proofs/lineup, proofs/standing
 
 // Returns each entry's rank.
 pub fn ranks<Entry, Group: Key + Copy>(
@@ -99,8 +99,8 @@ fn members_by_group<Entry, Group: Key + Copy>(
   entries: [Entry],
   compare: fn(Entry, Entry) -> Comparison,
   group: fn(Entry) -> Group,
-) -> Map<Group, List<Size>> {
-  var groups = Map<Group, List<Size>>()
+) -> Map<Group, List<Int>> {
+  var groups = Map<Group, List<Int>>()
   for index, entry in entries {
     if is_rankable(entry, compare) { groups.get_or_insert(group(entry), []).push(index) }
   }

@@ -30,3 +30,8 @@ InconsistentComparison is Shown {
 fn is_rankable<Entry>(entry: Entry, compare: fn(Entry, Entry) -> Comparison) -> Bool {
   compare(entry, entry) != :incomparable
 }
+
+fn check_ties_with_itself<Entry>(entry: Entry, index: Size, compare: fn(Entry, Entry) -> Comparison)
+    fails InconsistentComparison {
+  if compare(entry, entry) != :tied { fail InconsistentComparison { first: index, second: index } }
+}

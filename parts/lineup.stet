@@ -4,16 +4,24 @@ part of ranking
 
 type Lineup {
   // The indexes of the group's entries, best first. Equal ones keep the order that they had.
-  order: List<Size>,
+  order: List<Int>,
   // Tie number t is order[bounds[t]..bounds[t + 1]]. An entry that equals no other is a tie of one.
-  bounds: List<Size>,
+  bounds: List<Int>,
 }
 
 fn line_up<Entry>(
   entries: [Entry],
-  members: [Size],
+  members: [Int],
   compare: fn(Entry, Entry) -> Comparison,
 ) -> Lineup fails InconsistentComparison {
+  claim if succeeds {
+    is_permutation(result.order, members) and are_bounds(result.bounds, result.order.size)
+  }
+
+  claim if is_consistent(entries, compare) and are_members(entries, members, compare) {
+    succeeds and result.is_of(entries, members, compare)
+  }
+
   var order = copy members
   order.sort_with((i, j) => compare(entries[i], entries[j]) == :better)
   bounds = find_ties(entries, order, compare)
@@ -23,14 +31,27 @@ fn line_up<Entry>(
 // Returns the position in `order` where each tie starts, and then the size of `order`.
 fn find_ties<Entry>(
   entries: [Entry],
-  order: [Size],
+  order: [Int],
   compare: fn(Entry, Entry) -> Comparison,
-) -> List<Size> fails InconsistentComparison {
-  var bounds: List<Size> = [0], start: Size = 0
+) -> List<Int> fails InconsistentComparison {
+  claim if succeeds {
+    are_bounds(result, order.size) and are_ties(entries, order, result, compare)
+  }
+
+  claim if is_consistent(entries, compare) and is_in_order(entries, order, compare) { succeeds }
+
+  var bounds: List<Int> = [0], start = 0
   for at, index in order {
+    invariant are_bounds(bounds, start) and are_ties(entries, order, bounds, compare)
+    invariant 0 <= start < max(at, 1)
+    invariant every done in start..at {
+      between(entries, order[start], order[done], compare) == :tied
+    }
+
+    check_ties_with_itself(entries[index], index, compare)
+
     // Comparing with the tie's first entry stops a chain of near misses from passing as one tie.
     if compare(entries[order[start]], entries[index]) == :tied { continue }
-    if at == 0 { fail InconsistentComparison { first: index, second: index } }
 
     previous = order[at - 1]
     if compare(entries[previous], entries[index]) != :better {
@@ -47,10 +68,23 @@ fn find_ties<Entry>(
 
 // Writes each member's standing at its entry's index.
 fn Lineup.write_standings(self, edit standings: [Standing?]) {
+  spec is_sound = are_bounds(@bounds, @order.size) and @order.all_distinct(index => index)
+
+  claim standings.size == (old standings).size
+  claim every index in 0..standings.size {
+    @order.has(index) or standings[index] == (old standings)[index]
+  }
+
+  claim if is_sound { @has_written(standings, @order.size) }
+
   for tie in 0..@bounds.size - 1 {
+    invariant if is_sound { @has_written(standings, @bounds[tie]) }
+
     start = @bounds[tie]
     end = @bounds[tie + 1]
     for at in start..end {
+      invariant if is_sound { @has_written(standings, at) }
+
       standings[@order[at]] = Standing {
         ahead: start,
         distinct_ahead: tie,
@@ -71,9 +105,7 @@ fn Lineup.standing_of_newcomer<Entry>(
   index: Size,
   compare: fn(Entry, Entry) -> Comparison,
 ) -> Standing fails InconsistentComparison {
-  if compare(newcomer, newcomer) != :tied {
-    fail InconsistentComparison { first: index, second: index }
-  }
+  check_ties_with_itself(newcomer, index, compare)
 
   starts = @bounds[..@bounds.size - 1]
   tie = starts.partition_point(start => compare(entries[@order[start]], newcomer) == :better)

@@ -56,6 +56,14 @@ test "a comparison that never ties is refused" {
   }) fails InconsistentComparison { first: 0, second: 0 }
 }
 
+test "an entry that loses to itself is refused, wherever it stands" {
+  expect ranking.standings([1, 2], (a, b) => if a == 2 {
+    :worse
+  } else {
+    lower_wins(a, b)
+  }) fails InconsistentComparison { first: 1, second: 1 }
+}
+
 fn within_one(a: Int, b: Int) -> Comparison {
   if (a - b).abs() <= 1 { :tied } else { lower_wins(a, b) }
 }
