@@ -48,9 +48,34 @@ pub fn standings<Entry, Group: Key + Copy>(
   compare: fn(Entry, Entry) -> Comparison,
   group: fn(Entry) -> Group = one_group,
 ) -> List<Standing?> fails InconsistentComparison {
+  claim if succeeds { marks_unrankable(result, entries, compare) }
+  claim if is_consistent(entries, compare) {
+    succeeds
+      and every index in 0..entries.size { stands_right(result, entries, index, compare, group) }
+  }
+
+  groups = members_by_group(entries, compare, group)
   var found = List<Standing?>.filled(entries.size, none)
-  for _, members in members_by_group(entries, compare, group) {
-    line_up(entries, members, compare).write_standings(edit found)
+  for key, members in groups {
+    invariant found.size == entries.size
+    invariant every index, entry in entries {
+      (found[index] is none) == (compare(entry, entry) == :incomparable or _rest.has(group(entry)))
+    }
+
+    invariant if is_consistent(entries, compare) {
+      every index in 0..entries.size { stands_right(found, entries, index, compare, group) }
+    }
+
+    proof members_are_listed(entries, key, compare, group)
+    lineup = line_up(entries, members, compare)
+    lineup.write_standings(edit found)
+    prove every index in 0..entries.size {
+      lineup.order.has(index) == is_member(entries, index, key, compare, group)
+    }
+
+    proof if is_consistent(entries, compare) {
+      written_standings_count(entries, members, lineup, found, compare)
+    }
   }
 
   found
@@ -100,8 +125,22 @@ fn members_by_group<Entry, Group: Key + Copy>(
   compare: fn(Entry, Entry) -> Comparison,
   group: fn(Entry) -> Group,
 ) -> Map<Group, List<Int>> {
+  claim every entry in entries {
+    compare(entry, entry) == :incomparable or result.has(group(entry))
+  }
+
+  claim every key, members in result { members == members_of(entries, key, compare, group) }
+
   var groups = Map<Group, List<Int>>()
   for index, entry in entries {
+    invariant every done in entries[..index] {
+      compare(done, done) == :incomparable or groups.has(group(done))
+    }
+
+    invariant every key, members in groups {
+      members == range_list(0, index).filter(done => is_member(entries, done, key, compare, group))
+    }
+
     if is_rankable(entry, compare) { groups.get_or_insert(group(entry), []).push(index) }
   }
 

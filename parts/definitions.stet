@@ -45,3 +45,83 @@ pub spec fn between<Entry: Exact>(
     :incomparable
   }
 }
+
+// The indexes of the rankable entries whose group has this key.
+pub spec fn members_of<Entry: Exact, Group: Key>(
+  entries: [Entry],
+  key: Group,
+  compare: fn(Entry, Entry) -> Comparison,
+  group: fn(Entry) -> Group,
+) -> [Int] {
+  range_list(0, entries.size).filter(index => is_member(entries, index, key, compare, group))
+}
+
+pub spec fn is_member<Entry: Exact, Group: Key>(
+  entries: [Entry],
+  index: Int,
+  key: Group,
+  compare: fn(Entry, Entry) -> Comparison,
+  group: fn(Entry) -> Group,
+) -> Bool {
+  between(entries, index, index, compare) != :incomparable and group(entries[index]) == key
+}
+
+// No earlier member equals this one. Counting such members counts each tie once.
+pub spec fn opens_a_tie<Entry: Exact>(
+  entries: [Entry],
+  members: [Int],
+  index: Int,
+  compare: fn(Entry, Entry) -> Comparison,
+) -> Bool {
+  every other in members {
+    other >= index or between(entries, other, index, compare) != :tied
+  }
+}
+
+// The standing is the right one for `entry`, if it's passed at `index` and competes with `members`.
+pub spec fn Standing.counts<Entry: Exact>(
+  self,
+  entries: [Entry],
+  members: [Int],
+  entry: Entry,
+  index: Int,
+  compare: fn(Entry, Entry) -> Comparison,
+) -> Bool {
+  @ahead == members.count(other => versus(entries, other, entry, compare) == :better)
+    and @distinct_ahead == members.count(
+      other => versus(entries, other, entry, compare) == :better
+        and opens_a_tie(entries, members, other, compare)
+    )
+    and @tied_earlier
+      == members.count(other => versus(entries, other, entry, compare) == :tied and other < index)
+    and @tied_later
+      == members.count(other => versus(entries, other, entry, compare) == :tied and other > index)
+    and @behind == members.count(other => versus(entries, other, entry, compare) == :worse)
+}
+
+// There's an answer for each entry, which is none exactly if the entry is unrankable.
+pub spec fn marks_unrankable<Answer: Exact, Entry: Exact>(
+  answers: [Answer?],
+  entries: [Entry],
+  compare: fn(Entry, Entry) -> Comparison,
+) -> Bool {
+  answers.size == entries.size and every index, entry in entries {
+    (answers[index] is none) == (compare(entry, entry) == :incomparable)
+  }
+}
+
+// If the entry at this index has a standing, it counts the members of the entry's own group.
+pub spec fn stands_right<Entry: Exact, Group: Key>(
+  standings: [Standing?],
+  entries: [Entry],
+  index: Int,
+  compare: fn(Entry, Entry) -> Comparison,
+  group: fn(Entry) -> Group,
+) -> Bool {
+  if 0 <= index < entries.size and index < standings.size and standings[index] is some(standing) {
+    members = members_of(entries, group(entries[index]), compare, group)
+    standing.counts(entries, members, entries[index], index, compare)
+  } else {
+    true
+  }
+}

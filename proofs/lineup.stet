@@ -92,3 +92,192 @@ spec fn Lineup.has_written(self, standings: [Standing?], count: Int) -> Bool {
     }
   }
 }
+
+// The entry is worse than those in order[..start], equals those up to `end`, and beats the rest.
+spec fn divides<Entry: Exact>(
+  entries: [Entry],
+  order: [Int],
+  entry: Entry,
+  start: Int,
+  end: Int,
+  compare: fn(Entry, Entry) -> Comparison,
+) -> Bool {
+  0 <= start <= end <= order.size and every at, index in order {
+    versus(entries, index, entry, compare)
+      == if at < start { :better } else if at < end { :tied } else { :worse }
+  }
+}
+
+// Any entry of a tie divides the lineup at that tie's bounds.
+proof fn tie_divides<Entry: Exact>(
+  entries: [Entry],
+  members: [Int],
+  lineup: Lineup,
+  tie: Int,
+  at: Int,
+  compare: fn(Entry, Entry) -> Comparison,
+) {
+  require is_consistent(entries, compare), lineup.is_of(entries, members, compare)
+  require 0 <= tie < lineup.bounds.size - 1, lineup.bounds[tie] <= at < lineup.bounds[tie + 1]
+  claim 0 <= at < lineup.order.size and 0 <= lineup.order[at] < entries.size
+  claim divides(
+    entries,
+    lineup.order,
+    entries[lineup.order[at]],
+    lineup.bounds[tie],
+    lineup.bounds[tie + 1],
+    compare,
+  )
+
+  order = lineup.order
+  start = lineup.bounds[tie]
+  end = lineup.bounds[tie + 1]
+  prove is_tie(entries, order, start, end, compare)
+  prove if tie > 0 {
+    is_tie(entries, order, lineup.bounds[tie - 1], start, compare)
+  }
+
+  prove every other in 0..start {
+    between(entries, order[other], order[at], compare) == :better
+  }
+
+  prove every other in start..end { between(entries, order[other], order[at], compare) == :tied }
+  prove every other in end..order.size {
+    between(entries, order[other], order[at], compare) == :worse
+  }
+}
+
+// As many ties open before a bound as the bound's number.
+proof fn ties_before<Entry: Exact>(
+  entries: [Entry],
+  members: [Int],
+  lineup: Lineup,
+  tie: Int,
+  compare: fn(Entry, Entry) -> Comparison,
+) {
+  require is_consistent(entries, compare), lineup.is_of(entries, members, compare)
+  require 0 <= tie < lineup.bounds.size
+  decreases tie
+  claim lineup.order[..lineup.bounds[tie]].count(
+    index => opens_a_tie(entries, members, index, compare)
+  ) == tie
+
+  if tie > 0 {
+    order = lineup.order
+    start = lineup.bounds[tie - 1]
+    end = lineup.bounds[tie]
+    ties_before(entries, members, lineup, tie - 1, compare)
+    tie_divides(entries, members, lineup, tie - 1, start, compare)
+    permutation_has_same_items(order, members)
+    prove opens_a_tie(entries, members, order[start], compare)
+    prove every at in start + 1..end { not opens_a_tie(entries, members, order[at], compare) }
+    count_of_span(order[start..end], index => opens_a_tie(entries, members, index, compare), 0, 1)
+  }
+}
+
+// Positions in the lineup are counts of members.
+proof fn positions_are_counts<Entry: Exact>(
+  entries: [Entry],
+  members: [Int],
+  lineup: Lineup,
+  standing: Standing,
+  entry: Entry,
+  index: Int,
+  compare: fn(Entry, Entry) -> Comparison,
+) {
+  spec order = lineup.order
+  spec start = standing.ahead
+  spec end = order.size - standing.behind
+
+  require is_consistent(entries, compare), lineup.is_of(entries, members, compare)
+  require divides(entries, order, entry, start, end, compare)
+  require standing.distinct_ahead < lineup.bounds.size,
+    lineup.bounds[standing.distinct_ahead] == start
+  require start + standing.tied_earlier <= end - standing.tied_later
+  require every at in start..end {
+    (order[at] < index) == (at < start + standing.tied_earlier)
+      and (order[at] > index) == (at >= end - standing.tied_later)
+  }
+
+  claim standing.counts(entries, members, entry, index, compare)
+
+  count_of_span(order, other => versus(entries, other, entry, compare) == :better, 0, start)
+  count_of_span(
+    order,
+    other => versus(entries, other, entry, compare) == :tied and other < index,
+    start,
+    start + standing.tied_earlier,
+  )
+  count_of_span(
+    order,
+    other => versus(entries, other, entry, compare) == :tied and other > index,
+    end - standing.tied_later,
+    end,
+  )
+  count_of_span(order, other => versus(entries, other, entry, compare) == :worse, end, order.size)
+  ties_before(entries, members, lineup, standing.distinct_ahead, compare)
+  prove order[start..].count(
+    other => versus(entries, other, entry, compare) == :better
+      and opens_a_tie(entries, members, other, compare)
+  ) == 0
+  count_same(
+    order[..start],
+    other => versus(entries, other, entry, compare) == :better
+      and opens_a_tie(entries, members, other, compare),
+    other => opens_a_tie(entries, members, other, compare),
+  )
+  prove order.count(
+    other => versus(entries, other, entry, compare) == :better
+      and opens_a_tie(entries, members, other, compare)
+  ) == standing.distinct_ahead
+}
+
+// Once a lineup has written its standings, they're right.
+proof fn written_standings_count<Entry: Exact>(
+  entries: [Entry],
+  members: [Int],
+  lineup: Lineup,
+  standings: [Standing?],
+  compare: fn(Entry, Entry) -> Comparison,
+) {
+  require is_consistent(entries, compare), lineup.is_of(entries, members, compare)
+  require lineup.has_written(standings, lineup.order.size)
+  claim every index in members { is_counted(entries, members, standings, index, compare) }
+
+  permutation_has_same_items(lineup.order, members)
+  prove every at in 0..lineup.order.size {
+    is_counted(entries, members, standings, lineup.order[at], compare)
+  } by {
+    index = lineup.order[at]
+    if standings[index] is some(standing) {
+      tie_divides(entries, members, lineup, standing.distinct_ahead, at, compare)
+      positions_are_counts(entries, members, lineup, standing, entries[index], index, compare)
+    }
+  }
+}
+
+spec fn is_counted<Entry: Exact>(
+  entries: [Entry],
+  members: [Int],
+  standings: [Standing?],
+  index: Int,
+  compare: fn(Entry, Entry) -> Comparison,
+) -> Bool {
+  0 <= index < entries.size
+    and index < standings.size
+    and standings[index] is some(standing)
+    and standing.counts(entries, members, entries[index], index, compare)
+}
+
+proof fn members_are_listed<Entry: Exact, Group: Key>(
+  entries: [Entry],
+  key: Group,
+  compare: fn(Entry, Entry) -> Comparison,
+  group: fn(Entry) -> Group,
+) {
+  spec members = members_of(entries, key, compare, group)
+  claim are_members(entries, members, compare)
+  claim every index in 0..entries.size {
+    members.has(index) == is_member(entries, index, key, compare, group)
+  }
+}
