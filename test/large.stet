@@ -4,6 +4,8 @@ import ranking { Rank, lower_wins }
 
 const size = 1_000_000
 
+type Divisor = Int where it >= 1
+
 fn main() {
   // 7919 shares no factor with the size, so this has each number below it once.
   scores = List.filled_by(size, i => i * 7919 % size)
@@ -12,14 +14,14 @@ fn main() {
   check_newcomers(scores)
 }
 
-fn check_ties(scores: [Int], tie_size: Int) {
+fn check_ties(scores: [Int], tie_size: Divisor) {
   ranks = ranking.ranks(scores, (a, b) => lower_wins(a / tie_size, b / tie_size), :competition)
   if ranks != scores.map(score => some(Rank(score / tie_size * tie_size + 1))) {
     panic("wrong ranks with ties of {tie_size}")
   }
 }
 
-fn check_groups(scores: [Int], groups: Int) {
+fn check_groups(scores: [Int], groups: Divisor) {
   ranks = ranking.ranks(scores, (a, b) => lower_wins(a, b), :dense, group: score => score % groups)
   if ranks != scores.map(score => some(Rank(score / groups + 1))) {
     panic("wrong ranks in {groups} groups")
