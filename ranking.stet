@@ -8,7 +8,7 @@
 pub module
 
 part parts/comparison, parts/definitions, parts/lineup, parts/standing, parts/tier
-part proofs/lineup, proofs/standing
+part proofs/counting, proofs/lineup, proofs/standing
 
 // Returns each entry's rank.
 pub fn ranks<Entry, Group: Key + Copy>(
@@ -54,6 +54,12 @@ pub fn standings<Entry, Group: Key + Copy>(
       and every index in 0..entries.size { stands_right(result, entries, index, compare, group) }
   }
 
+  claim if is_consistent(entries, compare) {
+    succeeds and every i in 0..entries.size {
+      every j in 0..entries.size { are_placed_right(result, entries, i, j, compare, group) }
+    }
+  }
+
   groups = members_by_group(entries, compare, group)
   var found = List<Standing?>.filled(entries.size, none)
   for key, members in groups {
@@ -75,6 +81,14 @@ pub fn standings<Entry, Group: Key + Copy>(
 
     proof if is_consistent(entries, compare) {
       written_standings_count(entries, members, lineup, found, compare)
+    }
+  }
+
+  proof if is_consistent(entries, compare) {
+    prove every i in 0..entries.size {
+      every j in 0..entries.size { are_placed_right(found, entries, i, j, compare, group) }
+    } by {
+      places_respect_the_comparison(found, entries, i, j, compare, group)
     }
   }
 

@@ -87,16 +87,53 @@ pub spec fn Standing.counts<Entry: Exact>(
   index: Int,
   compare: fn(Entry, Entry) -> Comparison,
 ) -> Bool {
-  @ahead == members.count(other => versus(entries, other, entry, compare) == :better)
-    and @distinct_ahead == members.count(
-      other => versus(entries, other, entry, compare) == :better
-        and opens_a_tie(entries, members, other, compare)
-    )
-    and @tied_earlier
-      == members.count(other => versus(entries, other, entry, compare) == :tied and other < index)
-    and @tied_later
-      == members.count(other => versus(entries, other, entry, compare) == :tied and other > index)
-    and @behind == members.count(other => versus(entries, other, entry, compare) == :worse)
+  @ahead == count_that_are(:better, entries, members, entry, compare)
+    and @distinct_ahead == count_better_ties(entries, members, entry, compare)
+    and @tied_earlier == count_tied_before(index, entries, members, entry, compare)
+    and @tied_later == count_tied_after(index, entries, members, entry, compare)
+    and @behind == count_that_are(:worse, entries, members, entry, compare)
+}
+
+pub spec fn count_that_are<Entry: Exact>(
+  outcome: Comparison,
+  entries: [Entry],
+  members: [Int],
+  entry: Entry,
+  compare: fn(Entry, Entry) -> Comparison,
+) -> Int {
+  members.count(other => versus(entries, other, entry, compare) == outcome)
+}
+
+pub spec fn count_better_ties<Entry: Exact>(
+  entries: [Entry],
+  members: [Int],
+  entry: Entry,
+  compare: fn(Entry, Entry) -> Comparison,
+) -> Int {
+  members.count(
+    other => versus(entries, other, entry, compare) == :better
+      and opens_a_tie(entries, members, other, compare)
+  )
+}
+
+pub spec fn count_tied_before<Entry: Exact>(
+  index: Int,
+  entries: [Entry],
+  members: [Int],
+  entry: Entry,
+  compare: fn(Entry, Entry) -> Comparison,
+) -> Int {
+  members.count(other => versus(entries, other, entry, compare) == :tied and other < index)
+}
+
+pub spec fn count_tied_after<Entry: Exact>(
+  index: Int,
+  entries: [Entry],
+  members: [Int],
+  entry: Entry,
+  compare: fn(Entry, Entry) -> Comparison,
+) -> Int {
+  members.count(other => versus(entries, other, entry, compare) == :tied and other > index)
 }
 
 // There's an answer for each entry, which is none exactly if the entry is unrankable.
@@ -123,5 +160,54 @@ pub spec fn stands_right<Entry: Exact, Group: Key>(
     standing.counts(entries, members, entries[index], index, compare)
   } else {
     true
+  }
+}
+
+// Both are in the same tie.
+pub spec fn share_a_place(a: Standing, b: Standing) -> Bool {
+  a.ahead == b.ahead
+    and a.distinct_ahead == b.distinct_ahead
+    and a.behind == b.behind
+    and a.tied_earlier + a.tied_later == b.tied_earlier + b.tied_later
+}
+
+// All of a's tie is ahead of b's.
+pub spec fn is_ahead_of(a: Standing, b: Standing) -> Bool {
+  a.ahead + a.tie_size() <= b.ahead
+    and a.distinct_ahead < b.distinct_ahead
+    and a.group_size() == b.group_size()
+}
+
+// These are two rankable entries of one group.
+pub spec fn are_rivals<Entry: Exact, Group: Key>(
+  entries: [Entry],
+  i: Int,
+  j: Int,
+  compare: fn(Entry, Entry) -> Comparison,
+  group: fn(Entry) -> Group,
+) -> Bool {
+  between(entries, i, i, compare) != :incomparable
+    and is_member(entries, j, group(entries[i]), compare, group)
+}
+
+// If two entries are rivals, their standings agree with how they compare.
+pub spec fn are_placed_right<Entry: Exact, Group: Key>(
+  standings: [Standing?],
+  entries: [Entry],
+  i: Int,
+  j: Int,
+  compare: fn(Entry, Entry) -> Comparison,
+  group: fn(Entry) -> Group,
+) -> Bool {
+  if are_rivals(entries, i, j, compare, group) {
+    standings.size == entries.size
+      and standings[i] is some(a)
+      and standings[j] is some(b)
+      and match compare(entries[i], entries[j]) {
+        :better => is_ahead_of(a, b)
+        :worse => is_ahead_of(b, a)
+        :tied => share_a_place(a, b) and (a.tied_earlier < b.tied_earlier) == (i < j)
+        :incomparable => false
+      }
   }
 }

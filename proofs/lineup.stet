@@ -201,35 +201,87 @@ proof fn positions_are_counts<Entry: Exact>(
 
   claim standing.counts(entries, members, entry, index, compare)
 
-  count_of_span(order, other => versus(entries, other, entry, compare) == :better, 0, start)
-  count_of_span(
+  outcomes_are_counted(entries, members, order, entry, :better, 0, start, compare)
+  outcomes_are_counted(entries, members, order, entry, :worse, end, order.size, compare)
+  count_of_sorted_span(
     order,
+    members,
     other => versus(entries, other, entry, compare) == :tied and other < index,
     start,
     start + standing.tied_earlier,
   )
-  count_of_span(
+  count_of_sorted_span(
     order,
+    members,
     other => versus(entries, other, entry, compare) == :tied and other > index,
     end - standing.tied_later,
     end,
   )
-  count_of_span(order, other => versus(entries, other, entry, compare) == :worse, end, order.size)
   ties_before(entries, members, lineup, standing.distinct_ahead, compare)
+  better_ties_are_counted(entries, members, order, entry, start, compare)
+}
+
+proof fn count_of_sorted_span(
+  order: [Int],
+  members: [Int],
+  passes: fn(Int) -> Bool,
+  from: Int,
+  to: Int,
+) {
+  require is_permutation(order, members), 0 <= from <= to <= order.size
+  require every at in 0..order.size { passes(order[at]) == (from <= at < to) }
+  claim members.count(passes) == to - from
+
+  count_of_span(order, passes, from, to)
+}
+
+proof fn outcomes_are_counted<Entry: Exact>(
+  entries: [Entry],
+  members: [Int],
+  order: [Int],
+  entry: Entry,
+  outcome: Comparison,
+  from: Int,
+  to: Int,
+  compare: fn(Entry, Entry) -> Comparison,
+) {
+  require is_permutation(order, members), 0 <= from <= to <= order.size
+  require every at, index in order {
+    (versus(entries, index, entry, compare) == outcome) == (from <= at < to)
+  }
+
+  claim count_that_are(outcome, entries, members, entry, compare) == to - from
+
+  count_of_span(order, other => versus(entries, other, entry, compare) == outcome, from, to)
+}
+
+proof fn better_ties_are_counted<Entry: Exact>(
+  entries: [Entry],
+  members: [Int],
+  order: [Int],
+  entry: Entry,
+  start: Int,
+  compare: fn(Entry, Entry) -> Comparison,
+) {
+  require is_permutation(order, members), 0 <= start <= order.size
+  require every at, index in order {
+    (versus(entries, index, entry, compare) == :better) == (at < start)
+  }
+
+  claim count_better_ties(entries, members, entry, compare)
+    == order[..start].count(index => opens_a_tie(entries, members, index, compare))
+
   prove order[start..].count(
     other => versus(entries, other, entry, compare) == :better
       and opens_a_tie(entries, members, other, compare)
   ) == 0
+
   count_same(
     order[..start],
     other => versus(entries, other, entry, compare) == :better
       and opens_a_tie(entries, members, other, compare),
     other => opens_a_tie(entries, members, other, compare),
   )
-  prove order.count(
-    other => versus(entries, other, entry, compare) == :better
-      and opens_a_tie(entries, members, other, compare)
-  ) == standing.distinct_ahead
 }
 
 // Once a lineup has written its standings, they're right.

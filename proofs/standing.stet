@@ -2,30 +2,7 @@
 
 part of ranking
 
-// Both are in the same tie.
-pub spec fn share_a_place(a: Standing, b: Standing) -> Bool {
-  a.ahead == b.ahead
-    and a.distinct_ahead == b.distinct_ahead
-    and a.behind == b.behind
-    and a.tied_earlier + a.tied_later == b.tied_earlier + b.tied_later
-}
-
-// All of a's tie is ahead of b's.
-pub spec fn is_ahead_of(a: Standing, b: Standing) -> Bool {
-  a.ahead + a.tie_size() <= b.ahead
-    and a.distinct_ahead < b.distinct_ahead
-    and a.group_size() == b.group_size()
-}
-
-pub proof fn ranks_follow_places(a: Standing, b: Standing, convention: Convention) {
-  claim if share_a_place(a, b) and convention != :ordinal {
-    a.rank(convention) == b.rank(convention)
-  }
-
-  claim if is_ahead_of(a, b) { a.rank(convention) < b.rank(convention) }
-}
-
-pub proof fn tiers_follow_places(a: Standing, b: Standing, count: TierCount, ties: TieRule) {
+internal proof fn tiers_follow_places(a: Standing, b: Standing, count: TierCount, ties: TieRule) {
   claim if share_a_place(a, b) and ties != :split { a.tier(count, ties) == b.tier(count, ties) }
   claim if is_ahead_of(a, b) { a.tier(count, ties) <= b.tier(count, ties) }
 }
