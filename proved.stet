@@ -25,7 +25,71 @@ pub fn ranks(entries: [Entry], convention: Convention) -> List<Rank?> {
     }
   }
 
+  claim if ranking.is_consistent(entries, compare) {
+    succeeds and every index, entry in entries {
+      if result[index] is some(rank) {
+        rank.units == rank_in_tenths(entries, members(entries, entry.group), index, convention)
+      }
+    }
+  }
+
   ranking.ranks(entries, compare, convention, group)
+}
+
+spec fn members(entries: [Entry], key: Int) -> [Int] {
+  ranking.members_of(entries, key, compare, group)
+}
+
+// Each convention's definition. A fractional rank is halfway between its tie's first and last
+// places.
+spec fn rank_in_tenths(entries: [Entry], rivals: [Int], index: Int, convention: Convention) -> Int {
+  entry = entries.get(index) else return 0
+  first = 1 + ranking.count_that_are(:better, entries, rivals, entry, compare)
+  own = first + ranking.count_tied_before(index, entries, rivals, entry, compare)
+  last = own + ranking.count_tied_after(index, entries, rivals, entry, compare)
+  match convention {
+    :competition => 10 * first
+    :dense => 10 * (1 + ranking.count_better_ties(entries, rivals, entry, compare))
+    :ordinal => 10 * own
+    :fractional => 5 * (first + last)
+  }
+}
+
+// In each group, the fractional ranks add up to the same total as the ordinal ones.
+pub proof fn totals_agree(entries: [Entry], key: Int) {
+  spec rivals = members(entries, key)
+
+  require ranking.is_consistent(entries, compare)
+
+  claim rivals.sum(index => rank_in_tenths(entries, rivals, index, :fractional))
+    == rivals.sum(index => rank_in_tenths(entries, rivals, index, :ordinal))
+
+  // Each tied pair is counted once from its earlier entry, and once from its later one.
+  sum_by_rows_or_columns(
+    rivals,
+    rivals,
+    (late, early) => Int(ranking.between(entries, early, late, compare) == :tied and early < late),
+    late => tied_before(entries, rivals, late),
+    early => tied_after(entries, rivals, early),
+  )
+
+  sum_same(
+    rivals,
+    index => rank_in_tenths(entries, rivals, index, :fractional)
+      + 5 * tied_before(entries, rivals, index),
+    index => rank_in_tenths(entries, rivals, index, :ordinal)
+      + 5 * tied_after(entries, rivals, index),
+  )
+}
+
+spec fn tied_before(entries: [Entry], rivals: [Int], index: Int) -> Int {
+  entry = entries.get(index) else return 0
+  ranking.count_tied_before(index, entries, rivals, entry, compare)
+}
+
+spec fn tied_after(entries: [Entry], rivals: [Int], index: Int) -> Int {
+  entry = entries.get(index) else return 0
+  ranking.count_tied_after(index, entries, rivals, entry, compare)
 }
 
 pub fn tiers(entries: [Entry], count: TierCount, ties: TieRule) -> List<Int?> {
