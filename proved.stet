@@ -125,3 +125,8 @@ pub fn tiers(entries: [Entry], count: TierCount, ties: TieRule) -> List<Int?> {
 
   ranking.tiers(entries, compare, count, ties, group)
 }
+
+// A generic function's claims are proved for the comparisons that it's given.
+pub fn newcomer_standings(entries: [Entry], newcomers: [Entry]) -> List<Standing?> {
+  ranking.newcomer_standings(entries, newcomers, compare, group)
+}

@@ -8,7 +8,7 @@
 pub module
 
 part parts/comparison, parts/definitions, parts/lineup, parts/standing, parts/tier
-part proofs/counting, proofs/lineup, proofs/standing
+part proofs/counting, proofs/lineup, proofs/newcomer, proofs/standing
 
 // Returns each entry's rank.
 pub fn ranks<Entry, Group: Key + Copy>(
@@ -114,17 +114,55 @@ pub fn newcomer_standings<Entry, Group: Key + Copy>(
   compare: fn(Entry, Entry) -> Comparison,
   group: fn(Entry) -> Group = one_group,
 ) -> List<Standing?> fails InconsistentComparison {
+  spec can_be_placed = is_consistent(entries, compare)
+    and every newcomer in newcomers { fits_in(entries, newcomer, compare) }
+
+  claim if succeeds { marks_unrankable(result, newcomers, compare) }
+  claim if can_be_placed {
+    succeeds and every index, newcomer in newcomers {
+      would_stand(result[index], entries, newcomer, compare, group)
+    }
+  }
+
   groups = members_by_group(entries, compare, group)
   var lineups = Map<Group, Lineup>(), found = List<Standing?>()
   for index, newcomer in newcomers {
+    invariant marks_unrankable(found, newcomers[..index], compare)
+    invariant if can_be_placed {
+      every done in 0..index {
+        would_stand(found[done], entries, newcomers[done], compare, group)
+      }
+    }
+
+    invariant if can_be_placed {
+      every key, lineup in lineups {
+        lineup.is_of(entries, members_of(entries, key, compare, group), compare)
+      }
+    }
+
     if not is_rankable(newcomer, compare) {
       found.push(none)
       continue
     }
 
     key = group(newcomer)
+    proof members_are_listed(entries, key, compare, group)
+    prove groups.has(key) or members_of(entries, key, compare, group).size == 0
     lineup = lineups.get_or_insert_by(key, () => line_up(entries, groups.get(key) else [], compare))
-    found.push(lineup.standing_of_newcomer(entries, newcomer, entries.size + index, compare))
+    standing = lineup.standing_of_newcomer(entries, newcomer, entries.size + index, compare)
+    proof if can_be_placed {
+      positions_are_counts(
+        entries,
+        members_of(entries, key, compare, group),
+        lineup,
+        standing,
+        newcomer,
+        entries.size,
+        compare,
+      )
+    }
+
+    found.push(standing)
   }
 
   found

@@ -211,3 +211,31 @@ pub spec fn are_placed_right<Entry: Exact, Group: Key>(
       }
   }
 }
+
+// The comparison would still be consistent with the newcomer among the entries.
+pub spec fn fits_in<Entry: Exact>(
+  entries: [Entry],
+  newcomer: Entry,
+  compare: fn(Entry, Entry) -> Comparison,
+) -> Bool {
+  is_consistent(entries + [newcomer], compare)
+}
+
+// If the newcomer has a standing, it counts its group's members, and comes after all of them.
+pub spec fn would_stand<Entry: Exact, Group: Key>(
+  standing: Standing?,
+  entries: [Entry],
+  newcomer: Entry,
+  compare: fn(Entry, Entry) -> Comparison,
+  group: fn(Entry) -> Group,
+) -> Bool {
+  if standing is some(found) {
+    found.counts(
+      entries,
+      members_of(entries, group(newcomer), compare, group),
+      newcomer,
+      entries.size,
+      compare,
+    )
+  }
+}

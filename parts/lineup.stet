@@ -105,6 +105,20 @@ fn Lineup.standing_of_newcomer<Entry>(
   index: Size,
   compare: fn(Entry, Entry) -> Comparison,
 ) -> Standing fails InconsistentComparison {
+  spec can_be_placed = @is_sound(entries, compare)
+    and fits_in(entries, newcomer, compare)
+    and compare(newcomer, newcomer) != :incomparable
+
+  claim if can_be_placed {
+    succeeds
+      and divides(entries, @order, newcomer, result.ahead, @order.size - result.behind, compare)
+      and result.distinct_ahead < @bounds.size
+      and @bounds[result.distinct_ahead] == result.ahead
+      and result.ahead + result.tied_earlier + result.behind == @order.size
+      and result.tied_later == 0
+  }
+
+  proof if can_be_placed { newcomer_follows_the_order(entries, self, newcomer, compare) }
   check_ties_with_itself(newcomer, index, compare)
 
   starts = @bounds[..@bounds.size - 1]
@@ -119,6 +133,7 @@ fn Lineup.standing_of_newcomer<Entry>(
     }
   }
 
+  proof if can_be_placed { newcomer_divides(entries, self, newcomer, tie, end, compare) }
   Standing {
     ahead: start,
     distinct_ahead: tie,

@@ -68,8 +68,15 @@ spec fn Lineup.is_of<Entry: Exact>(
   members: [Int],
   compare: fn(Entry, Entry) -> Comparison,
 ) -> Bool {
-  is_permutation(@order, members)
-    and is_in_order(entries, @order, compare)
+  is_permutation(@order, members) and @is_sound(entries, compare)
+}
+
+spec fn Lineup.is_sound<Entry: Exact>(
+  self,
+  entries: [Entry],
+  compare: fn(Entry, Entry) -> Comparison,
+) -> Bool {
+  is_in_order(entries, @order, compare)
     and are_bounds(@bounds, @order.size)
     and are_ties(entries, @order, @bounds, compare)
 }
