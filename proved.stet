@@ -130,3 +130,11 @@ pub fn tiers(entries: [Entry], count: TierCount, ties: TieRule) -> List<Int?> {
 pub fn newcomer_standings(entries: [Entry], newcomers: [Entry]) -> List<Standing?> {
   ranking.newcomer_standings(entries, newcomers, compare, group)
 }
+
+// The package's own comparisons meet the condition of the claims above.
+pub proof fn scores_compare_consistently(points: [Int?], times: [F64?]) {
+  claim ranking.is_consistent(points, (a, b) => ranking.higher_wins(a, b))
+  claim ranking.is_consistent(points, (a, b) => ranking.lower_wins(a, b))
+  claim ranking.is_consistent(times, (a, b) => ranking.higher_wins(a, b))
+  claim ranking.is_consistent(times, (a, b) => ranking.lower_wins(a, b))
+}
