@@ -119,8 +119,6 @@ pub fn tiers(entries: [Entry], count: TierCount, ties: TieRule) -> List<Int?> {
           a.tier(count, ties) == b.tier(count, ties)
         }
     }
-  } by {
-    ranking.tiers_follow_places(a, b, count, ties)
   }
 
   ranking.tiers(entries, compare, count, ties, group)

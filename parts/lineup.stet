@@ -78,13 +78,9 @@ fn Lineup.write_standings(self, edit standings: [Standing?]) {
   claim if is_sound { @has_written(standings, @order.size) }
 
   for tie in 0..@bounds.size - 1 {
-    invariant if is_sound { @has_written(standings, @bounds[tie]) }
-
     start = @bounds[tie]
     end = @bounds[tie + 1]
     for at in start..end {
-      invariant if is_sound { @has_written(standings, at) }
-
       standings[@order[at]] = Standing {
         ahead: start,
         distinct_ahead: tie,
@@ -118,7 +114,6 @@ fn Lineup.standing_of_newcomer<Entry>(
       and result.tied_later == 0
   }
 
-  proof if can_be_placed { newcomer_follows_the_order(entries, self, newcomer, compare) }
   check_ties_with_itself(newcomer, index, compare)
 
   starts = @bounds[..@bounds.size - 1]

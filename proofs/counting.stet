@@ -40,6 +40,7 @@ proof fn counts_cover_the_group<Entry: Exact>(
       + count_that_are(:worse, entries, members, entry, compare)
     == members.size
 
+  // The entry itself is the one member of its tie that's neither earlier nor later.
   prove members.count(other => other == index) == 1
 }
 
@@ -176,5 +177,17 @@ proof fn places_respect_the_comparison<Entry: Exact, Group: Key>(
       equals_share_a_place(entries, members, i, j, a, b, compare)
       equals_share_a_place(entries, members, j, i, b, a, compare)
     }
+  }
+}
+
+// Counts the items that pass a test, if they're the ones at the positions from..to.
+proof fn count_of_span<T: Exact>(items: [T], passes: fn(T) -> Bool, from: Int, to: Int) {
+  require 0 <= from <= to <= items.size
+  require every at in 0..items.size { passes(items[at]) == (from <= at < to) }
+  claim items.count(passes) == to - from
+
+  if items.size > 0 {
+    last = items.size - 1
+    count_of_span(items[..last], passes, min(from, last), min(to, last))
   }
 }

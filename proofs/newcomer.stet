@@ -23,23 +23,6 @@ spec fn follows_the_order<Entry: Exact>(
   }
 }
 
-proof fn newcomer_follows_the_order<Entry: Exact>(
-  entries: [Entry],
-  lineup: Lineup,
-  newcomer: Entry,
-  compare: fn(Entry, Entry) -> Comparison,
-) {
-  require is_in_order(entries, lineup.order, compare),
-    fits_in(entries, newcomer, compare),
-    compare(newcomer, newcomer) != :incomparable
-  claim compare(newcomer, newcomer) == :tied
-  claim follows_the_order(entries, lineup.order, newcomer, compare)
-
-  all = entries + [newcomer]
-  prove identical(all[entries.size], newcomer)
-  prove every at in 0..entries.size { identical(all[at], entries[at]) }
-}
-
 // It's enough to compare the newcomer with the first entries of the two nearest ties.
 proof fn newcomer_divides<Entry: Exact>(
   entries: [Entry],
@@ -66,15 +49,5 @@ proof fn newcomer_divides<Entry: Exact>(
   claim divides(entries, order, newcomer, bounds[tie], end, compare)
 
   start = bounds[tie]
-  prove if tie > 0 { is_tie(entries, order, bounds[tie - 1], start, compare) }
   prove if tie < bounds.size - 1 { is_tie(entries, order, start, bounds[tie + 1], compare) }
-  prove if tie > 0 {
-    versus(entries, order[start - 1], newcomer, compare) == :better
-  }
-
-  prove every at in 0..start { versus(entries, order[at], newcomer, compare) == :better }
-  prove every at in start..end { versus(entries, order[at], newcomer, compare) == :tied }
-  prove if start < end < order.size { versus(entries, order[end - 1], newcomer, compare) == :tied }
-  prove if end < order.size { versus(entries, order[end], newcomer, compare) == :worse }
-  prove every at in end..order.size { versus(entries, order[at], newcomer, compare) == :worse }
 }
