@@ -14,3 +14,9 @@
 5. Tiers that respect ties never split one.
 6. My rank depends only on the rankable entries of my own group.
 7. A newcomer is told the rank that it would really get.
+
+## Other rules
+- A group key of none is a group like any other.
+- With more tiers than entries, the entries fill the best tiers and the rest stay empty.
+- A newcomer whose group has no entries is first in it.
+- An inconsistent comparison that's noticed fails the whole call, even if only one group shows it. For newcomers, only the groups that they join are looked at.

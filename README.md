@@ -1,2 +1,78 @@
 # ranking
-Ranks, percentiles and tiers for entries that may tie.
+A Stet package that gives entries ranks, percentiles and tiers when some of them tie. You pass your entries and a comparison, and get back a list with an answer for each entry, at the same index. Your list isn't moved or copied.
+
+Add it to a program with `stet add PATH_TO_THIS_FOLDER local/ranking`.
+
+```stet
+import local/ranking { Comparison, lower_wins }
+
+data Runner { name: Text, class: Text, seconds: Int? }
+
+fn faster(a: Runner, b: Runner) -> Comparison { lower_wins(a.seconds, b.seconds) }
+
+fn main() {
+  runners = [
+    Runner { name: "Ada", class: "adult", seconds: 61 },
+    Runner { name: "Ben", class: "junior", seconds: 75 },
+    Runner { name: "Cleo", class: "adult", seconds: 58 },
+    Runner { name: "Dev", class: "adult", seconds: none },
+    Runner { name: "Emi", class: "junior", seconds: 61 },
+  ]
+
+  for index, rank in ranking.ranks(runners, faster, :competition) {
+    name = runners[index].name
+    Console.print(if rank is some(place) { "{name} {place}" } else { "{name} didn't finish" })
+  }
+}
+```
+
+That prints Ada 2, Ben 4, Cleo 1, Dev didn't finish, and Emi 2. With the same runners, and `you` as a runner who took 60 seconds:
+
+| Call | Result |
+|-|-|
+| `ranking.ranks(runners, faster, :competition)` | `[2, 4, 1, none, 2]` |
+| `ranking.ranks(runners, faster, :dense)` | `[2, 3, 1, none, 2]` |
+| `ranking.ranks(runners, faster, :ordinal)` | `[2, 4, 1, none, 3]` |
+| `ranking.ranks(runners, faster, :fractional)` | `[2.5, 4, 1, none, 2.5]` |
+| `ranking.ranks(runners, faster, :competition, group: runner => runner.class)` | `[2, 2, 1, none, 1]` |
+| `ranking.percentiles(runners, faster)` | `[50.0, 12.5, 87.5, none, 50.0]` |
+| `ranking.tiers(runners, faster, 2, :promote)` | `[1, 2, 1, none, 1]` |
+| `ranking.newcomer_ranks(runners, [you], faster, :competition)` | `[2]` |
+
+Every call takes the optional `group`. To show several numbers for each entry, call `standings` or `newcomer_standings` once, and ask each `Standing` for its `rank`, `percentile`, `tier` or `tie_size`. demo/main.stet prints a results page that way.
+
+## The choices
+**The comparison** says whether its first entry is `:better`, `:tied`, `:worse` or `:incomparable`. `lower_wins` and `higher_wins` do that for any score with an order, including a tuple such as `(points, goals)`. An entry that's incomparable with itself, as one with a missing score or a NaN is, gets none and isn't counted.
+
+The comparison has to be *consistent*: it puts all the rankable entries in one order, with ties. "Within a second is a tie" doesn't, so round the scores instead. A call fails with `InconsistentComparison` if it comes across a contradiction, but it doesn't try every pair, so it may miss one.
+
+**A rank** is an exact decimal that prints as 2 or 2.5. Ordinal ranks break a tie by the order of your list.
+
+**A percentile** is the share of the group, from 0 to 100, that's worse (`:below`), that's worse or tied, counting the entry itself (`:at_or_below`), or halfway between those (`:midpoint`, the default).
+
+**Tiers** are numbered from 1, the best. If a group doesn't divide evenly, the best tiers get one entry more. A tie that straddles a boundary goes by your rule, and keeping it whole may leave tiers uneven or empty.
+
+| Rule | The tie goes |
+|-|-|
+| `:promote` | To the best tier that it reaches |
+| `:demote` | To the worst tier that it reaches |
+| `:middle` | To the tier of its middle entry, or of the earlier of its two middle ones |
+| `:split` | Entry by entry, by ordinal rank, so the tiers stay even |
+
+**A newcomer** gets the answer that it would have if it alone were added after the last entry.
+
+A call sorts once, and then each newcomer takes a binary search. Ranking a million entries takes about half a second.
+
+## What's proved
+These hold for any consistent comparison and any grouping, in calls that don't panic. proved.stet checks them with entries that carry their own table of results, which can stand for any comparison.
+- `ranks`, `tiers`, `standings` and `newcomer_standings` don't refuse such a comparison, and they answer none for exactly the unrankable entries.
+- Each rank is just what its convention's definition gives, counting only the rankable entries of its own group.
+- Equal entries get equal ranks, except under ordinal, where the earlier one is ahead. A better entry always ranks ahead of a worse one.
+- In each group, the fractional ranks add up to the same total as the ordinal ones.
+- A tier is between 1 and the count, and a better entry never gets a worse one. Only `:split` parts a tie.
+- The boundaries between tiers cut a group's positions into parts that differ in size by at most one.
+- A newcomer's standing counts exactly the better, equal and worse entries of its group, if the comparison is still consistent with it among them.
+- `lower_wins` and `higher_wins` are consistent on Ints and F64s, including missing ones and NaNs.
+
+## What's only tested
+Percentiles, which tier each tie rule picks, the step from a newcomer's standing to `newcomer_ranks`, which way `lower_wins` and `higher_wins` point, how a rank prints, and the refusal of inconsistent comparisons. The tests compare standings with a plain model that counts, and test/large.stet ranks a million entries. Some indexes inside the package are checked at run time.
