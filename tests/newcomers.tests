@@ -1,4 +1,4 @@
-import ranking { Convention, InconsistentComparison, Rank, Standing, lower_wins }
+import ranking { Comparison, Convention, InconsistentComparison, Rank, Standing, lower_wins }
 import ./model { Runner }
 
 fn would_rank(times: [Int?], newcomers: [Int?], convention: Convention) -> List<Rank?> {
@@ -18,14 +18,33 @@ test "newcomers don't compete with each other" {
   expect would_rank([], [7, 3, 7], each(Convention.all)) == [1, 1, 1]
 }
 
-fn expect_real_standings(runners: [Runner], newcomers: [Runner]) {
-  found = ranking.newcomer_standings(
-    runners,
-    newcomers,
-    (a, b) => lower_wins(a.seconds, b.seconds),
-    group: runner => runner.heat,
+test "a newcomer is ranked in its own group, and is first in an empty one" {
+  ranks = ranking.newcomer_ranks(
+    [11, 12, 13, 21, 23],
+    [14, 22, 35],
+    (a, b) => lower_wins(a, b),
+    each(Convention.all),
+    group: time => time / 10,
   )
 
+  expect ranks == [4, 2, 1]
+}
+
+fn faster(a: Runner, b: Runner) -> Comparison { lower_wins(a.seconds, b.seconds) }
+
+test "a newcomer is told the rank that `ranks` gives it once it's added" (
+  runners: List<Runner>,
+  newcomers: List<Runner>,
+  convention: Convention,
+) {
+  told = ranking.newcomer_ranks(runners, newcomers, faster, convention, it => it.heat)
+  expect told == newcomers.map(
+    newcomer => ranking.ranks(runners + [newcomer], faster, convention, it => it.heat)[runners.size]
+  )
+}
+
+fn expect_real_standings(runners: [Runner], newcomers: [Runner]) {
+  found = ranking.newcomer_standings(runners, newcomers, faster, group: runner => runner.heat)
   expect found == newcomers.map(newcomer => model.standing_of(runners + [newcomer], runners.size))
 }
 
