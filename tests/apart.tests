@@ -1,0 +1,106 @@
+// Groups have nothing to do with each other, and unrankable entries nothing to do with any group.
+
+import ranking { Comparison, InconsistentComparison, higher_wins, lower_wins }
+import ./model { Runner }
+
+type Mark = seconds(Int) | centimeters(Int) | absent
+
+fn event(mark: Mark) -> Text {
+  match mark {
+    :seconds(_) => "sprint"
+    :centimeters(_) => "jump"
+    :absent => panic("`group` was asked about an unrankable entry")
+  }
+}
+
+fn beats(a: Mark, b: Mark) -> Comparison {
+  match (a, b) {
+    (:seconds(first), :seconds(second)) => lower_wins(first, second)
+    (:centimeters(first), :centimeters(second)) => higher_wins(first, second)
+    else => :incomparable
+  }
+}
+
+const marks: List<Mark> = [
+  :seconds(12),
+  :centimeters(510),
+  :absent,
+  :seconds(11),
+  :centimeters(480),
+  :seconds(12),
+]
+
+test "times and distances are ranked in their own events, though they can't be compared" {
+  expect ranking.ranks(marks, beats, :competition, event) == [2, 1, none, 1, 2, 2]
+  expect ranking.percentiles(marks, beats, :below, event)
+    == [0.0, 50.0, none, 200.0 / 3.0, 0.0, 0.0]
+  expect ranking.tiers(marks, beats, 2, :demote, event) == [2, 1, none, 1, 2, 2]
+  expect ranking.newcomer_ranks(
+    marks,
+    [:centimeters(500), :absent, :seconds(13)],
+    beats,
+    :competition,
+    event,
+  ) == [2, none, 4]
+}
+
+test "without their events, times and distances are refused" {
+  expect ranking.standings(marks, beats) fails InconsistentComparison { .. }
+}
+
+fn heat_of_finisher(runner: Runner) -> Int {
+  if runner.seconds is none { panic("`group` was asked about an unrankable entry") }
+  runner.heat
+}
+
+fn faster_in_heat(a: Runner, b: Runner) -> Comparison {
+  if a.heat != b.heat { panic("entries of two groups were compared") }
+  lower_wins(a.seconds, b.seconds)
+}
+
+fn expect_groups_kept_apart(runners: [Runner], newcomers: [Runner]) {
+  expect ranking.standings(runners, faster_in_heat, heat_of_finisher)
+    == List.filled_by(runners.size, i => model.standing_of(runners, i))
+  expect ranking.newcomer_standings(runners, newcomers, faster_in_heat, heat_of_finisher)
+    == newcomers.map(newcomer => model.standing_of(runners + [newcomer], runners.size))
+}
+
+test "`group` only sees rankable entries, and `compare` only those of one group" (
+  runners: List<Runner>,
+  newcomers: List<Runner>,
+) {
+  expect_groups_kept_apart(runners, newcomers)
+}
+
+test "groups are kept apart in a crowd" {
+  expect_groups_kept_apart(model.crowd(4, 500), model.crowd(5, 60))
+}
+
+// The tens digit is the group. The twenties have no order among them, and the others do.
+fn tens(number: Int) -> Int { number / 10 }
+
+fn muddles_twenties(a: Int, b: Int) -> Comparison {
+  if a != b and tens(a) == 2 { :incomparable } else { lower_wins(a, b) }
+}
+
+test "one inconsistent group fails the whole call, whether it comes first or last" {
+  (entries, first) = each(([21, 22, 11, 12], 0), ([11, 21, 22, 31], 1), ([11, 12, 21, 22], 2))
+  refusal = InconsistentComparison { first, second: first + 1 }
+  expect ranking.standings(entries, muddles_twenties, tens) fails refusal
+  expect ranking.ranks(entries, muddles_twenties, :dense, tens) fails refusal
+  expect ranking.percentiles(entries, muddles_twenties, :below, tens) fails refusal
+  expect ranking.tiers(entries, muddles_twenties, 2, :split, tens) fails refusal
+}
+
+test "an inconsistent group only fails a call about newcomers if one of them joins it" {
+  entries = [11, 21, 22, 13]
+  expect ranking.newcomer_ranks(entries, [12, 31], muddles_twenties, :dense, tens) == [2, 1]
+  expect ranking.newcomer_ranks(entries, [], muddles_twenties, :dense, tens) == []
+  expect ranking.newcomer_ranks(
+    entries,
+    each([12, 21], [21, 12]),
+    muddles_twenties,
+    :dense,
+    tens,
+  ) fails InconsistentComparison { first: 1, second: 2 }
+}
