@@ -44,7 +44,7 @@ Every call takes the optional `group`. To show several numbers for each entry, c
 ## The choices
 **The comparison** says whether its first entry is `:better`, `:tied`, `:worse` or `:incomparable`. `lower_wins` and `higher_wins` do that for any score with an order, including a tuple such as `(points, goals)`. An entry that's incomparable with itself, as one with a missing score or a NaN is, gets none and isn't counted.
 
-The comparison has to be *consistent*: it puts all the rankable entries in one order, with ties. "Within a second is a tie" doesn't, so round the scores instead. A call fails with `InconsistentComparison` if it comes across a contradiction, but it doesn't try every pair, so it may miss one.
+The comparison has to be *consistent*: it puts all the rankable entries in one order, with ties. "Within a second is a tie" doesn't, so round the scores instead. A call fails with `InconsistentComparison` if it comes across a contradiction, but it doesn't try every pair, so it may miss one. If "within one" is a tie, the scores `[2, 1, 3]` all come first, while `[1, 2, 1, 3, 2]` is refused, since ranking it would part the two 2s.
 
 **A rank** is an exact decimal that prints as 2 or 2.5. Ordinal ranks break a tie by the order of your list.
 

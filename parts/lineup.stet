@@ -50,14 +50,18 @@ fn find_ties<Entry>(
 
     check_ties_with_itself(entries[index], index, compare)
 
-    // Comparing with the tie's first entry stops a chain of near misses from passing as one tie.
-    if compare(entries[order[start]], entries[index]) == :tied { continue }
+    // An entry joins a tie if it equals that tie's first entry and loses to the previous tie's.
+    // With near misses, that keeps equal scores together, but two entries of a tie may still
+    // differ.
+    if compare(entries[order[start]], entries[index]) == :tied {
+      if bounds.size > 1 {
+        check_beats(entries, order[bounds[bounds.size - 2]], index, compare)
+      }
 
-    previous = order[at - 1]
-    if compare(entries[previous], entries[index]) != :better {
-      fail InconsistentComparison { first: previous, second: index }
+      continue
     }
 
+    check_beats(entries, order[at - 1], index, compare)
     bounds.push(at)
     start = at
   }

@@ -1,4 +1,4 @@
-import ranking { Comparison, Convention, InconsistentComparison, Rank, higher_wins, lower_wins }
+import ranking { Convention, InconsistentComparison, Rank, higher_wins, lower_wins }
 
 fn race(times: [F64?], convention: Convention) -> List<Rank?> {
   ranking.ranks(times, (a, b) => lower_wins(a, b), convention)
@@ -62,17 +62,6 @@ test "an entry that loses to itself is refused, wherever it stands" {
   } else {
     lower_wins(a, b)
   }) fails InconsistentComparison { first: 1, second: 1 }
-}
-
-fn within_one(a: Int, b: Int) -> Comparison {
-  if (a - b).abs() <= 1 { :tied } else { lower_wins(a, b) }
-}
-
-test "a chain of near misses isn't taken for one tie" {
-  expect ranking.standings(each([1, 2, 3], [3, 2, 1]), within_one) fails InconsistentComparison {
-    first: 1,
-    second: 2,
-  }
 }
 
 test "rankable entries that can't be compared with each other are refused" {
