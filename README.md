@@ -44,7 +44,7 @@ Every call takes the optional `group`. To show several numbers for each entry, c
 ## The choices
 **The comparison** says whether its first entry is `:better`, `:tied`, `:worse` or `:incomparable`. `lower_wins` and `higher_wins` do that for any score with an order, including a tuple such as `(points, goals)`. An entry that's incomparable with itself, as one with a missing score or a NaN is, gets none and isn't counted.
 
-The comparison has to be *consistent*: it puts all the rankable entries in one order, with ties. "Within a second is a tie" doesn't, so round the scores instead. A call fails with `InconsistentComparison` if it comes across a contradiction, but it doesn't try every pair, so it may miss one. If "within one" is a tie, the scores `[2, 1, 3]` all come first, while `[1, 2, 1, 3, 2]` is refused, since ranking it would part the two 2s.
+The comparison has to be *consistent*: it puts the rankable entries of each group in one order, with ties. It's never asked about entries of two groups, so one event can have times and another distances. "Within a second is a tie" isn't consistent, so round the scores instead. A call fails with `InconsistentComparison` if it comes across a contradiction, but it doesn't try every pair, so it may miss one. If "within one" is a tie, the scores `[2, 1, 3]` all come first, while `[1, 2, 1, 3, 2]` is refused, since ranking it would part the two 2s.
 
 **A rank** is an exact decimal that prints as 2 or 2.5. Ordinal ranks break a tie by the order of your list.
 
@@ -64,7 +64,7 @@ The comparison has to be *consistent*: it puts all the rankable entries in one o
 A call sorts once, and then each newcomer takes a binary search. Ranking a million entries takes about half a second.
 
 ## What's proved
-These hold for any consistent comparison and any grouping, in calls that don't panic. proved.stet checks them with entries that carry their own table of results, which can stand for any comparison.
+These hold for any grouping, and any comparison that's consistent within each group, in calls that don't panic. proved.stet checks them with entries that carry their own table of results, which can stand for any comparison.
 - `ranks`, `tiers`, `standings` and `newcomer_standings` don't refuse such a comparison, and they answer none for exactly the unrankable entries.
 - Each rank is just what its convention's definition gives, counting only the rankable entries of its own group.
 - Equal entries get equal ranks, except under ordinal, where the earlier one is ahead. A better entry always ranks ahead of a worse one.

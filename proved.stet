@@ -10,7 +10,7 @@ fn group(entry: Entry) -> Int { entry.group }
 
 pub fn ranks(entries: [Entry], convention: Convention) -> List<Rank?> {
   claim if succeeds { ranking.marks_unrankable(result, entries, compare) }
-  claim if ranking.is_consistent(entries, compare) {
+  claim if ranking.orders_each_group(entries, compare, group) {
     succeeds and every i in 0..entries.size {
       every j in 0..entries.size {
         if ranking.are_rivals(entries, i, j, compare, group) {
@@ -25,7 +25,7 @@ pub fn ranks(entries: [Entry], convention: Convention) -> List<Rank?> {
     }
   }
 
-  claim if ranking.is_consistent(entries, compare) {
+  claim if ranking.orders_each_group(entries, compare, group) {
     succeeds and every index, entry in entries {
       if result[index] is some(rank) {
         rank.units == rank_in_tenths(entries, members(entries, entry.group), index, convention)
@@ -59,7 +59,7 @@ spec fn rank_in_tenths(entries: [Entry], rivals: [Int], index: Int, convention: 
 pub proof fn totals_agree(entries: [Entry], key: Int) {
   spec rivals = members(entries, key)
 
-  require ranking.is_consistent(entries, compare)
+  require ranking.orders_each_group(entries, compare, group)
 
   claim rivals.sum(index => rank_in_tenths(entries, rivals, index, :fractional))
     == rivals.sum(index => rank_in_tenths(entries, rivals, index, :ordinal))
@@ -94,7 +94,7 @@ spec fn tied_after(entries: [Entry], rivals: [Int], index: Int) -> Int {
 
 pub fn tiers(entries: [Entry], count: TierCount, ties: TieRule) -> List<Int?> {
   claim if succeeds { ranking.marks_unrankable(result, entries, compare) }
-  claim if ranking.is_consistent(entries, compare) {
+  claim if ranking.orders_each_group(entries, compare, group) {
     succeeds and every i in 0..entries.size {
       every j in 0..entries.size {
         if ranking.are_rivals(entries, i, j, compare, group) {
@@ -129,10 +129,38 @@ pub fn newcomer_standings(entries: [Entry], newcomers: [Entry]) -> List<Standing
   ranking.newcomer_standings(entries, newcomers, compare, group)
 }
 
-// The package's own comparisons meet the condition of the claims above.
+// One order across all the entries meets the condition of the claims above, under any grouping.
+pub proof fn one_order_is_enough(entries: [Entry], newcomer: Entry) {
+  claim if ranking.is_consistent(entries, compare) {
+    ranking.orders_each_group(entries, compare, group)
+  }
+
+  claim if ranking.is_consistent(entries + [newcomer], compare) {
+    ranking.fits_in(entries, newcomer, compare, group)
+  }
+}
+
+// The package's own comparisons give one order across all the entries.
 pub proof fn scores_compare_consistently(points: [Int?], times: [F64?]) {
   claim ranking.is_consistent(points, (a, b) => ranking.higher_wins(a, b))
   claim ranking.is_consistent(points, (a, b) => ranking.lower_wins(a, b))
   claim ranking.is_consistent(times, (a, b) => ranking.higher_wins(a, b))
   claim ranking.is_consistent(times, (a, b) => ranking.lower_wins(a, b))
+}
+
+pub type Mark = seconds(F64) | centimeters(Int)
+
+fn is_time(mark: Mark) -> Bool { mark is :seconds(_) }
+
+fn beats(a: Mark, b: Mark) -> Comparison {
+  match (a, b) {
+    (:seconds(first), :seconds(second)) => ranking.lower_wins(first, second)
+    (:centimeters(first), :centimeters(second)) => ranking.higher_wins(first, second)
+    else => :incomparable
+  }
+}
+
+// A comparison can meet the condition without comparing across groups at all.
+pub proof fn events_are_ordered_apart(marks: [Mark]) {
+  claim ranking.orders_each_group(marks, beats, is_time)
 }

@@ -49,12 +49,12 @@ pub fn standings<Entry, Group: Key + Copy>(
   group: fn(Entry) -> Group = one_group,
 ) -> List<Standing?> fails InconsistentComparison {
   claim if succeeds { marks_unrankable(result, entries, compare) }
-  claim if is_consistent(entries, compare) {
+  claim if orders_each_group(entries, compare, group) {
     succeeds
       and every index in 0..entries.size { stands_right(result, entries, index, compare, group) }
   }
 
-  claim if is_consistent(entries, compare) {
+  claim if orders_each_group(entries, compare, group) {
     succeeds and every i in 0..entries.size {
       every j in 0..entries.size { are_placed_right(result, entries, i, j, compare, group) }
     }
@@ -68,23 +68,29 @@ pub fn standings<Entry, Group: Key + Copy>(
       (found[index] is none) == (compare(entry, entry) == :incomparable or _rest.has(group(entry)))
     }
 
-    invariant if is_consistent(entries, compare) {
+    invariant if orders_each_group(entries, compare, group) {
       every index in 0..entries.size { stands_right(found, entries, index, compare, group) }
     }
 
     proof members_are_listed(entries, key, compare, group)
+    prove if orders_each_group(entries, compare, group) {
+      have_one_order(entries, members, compare)
+    } by {
+      group_has_one_order(entries, key, compare, group)
+    }
+
     lineup = line_up(entries, members, compare)
     lineup.write_standings(edit found)
     prove every index in 0..entries.size {
       lineup.order.has(index) == is_member(entries, index, key, compare, group)
     }
 
-    proof if is_consistent(entries, compare) {
+    proof if orders_each_group(entries, compare, group) {
       written_standings_count(entries, members, lineup, found, compare)
     }
   }
 
-  proof if is_consistent(entries, compare) {
+  proof if orders_each_group(entries, compare, group) {
     prove every i in 0..entries.size {
       every j in 0..entries.size { are_placed_right(found, entries, i, j, compare, group) }
     } by {
@@ -114,8 +120,7 @@ pub fn newcomer_standings<Entry, Group: Key + Copy>(
   compare: fn(Entry, Entry) -> Comparison,
   group: fn(Entry) -> Group = one_group,
 ) -> List<Standing?> fails InconsistentComparison {
-  spec can_be_placed = is_consistent(entries, compare)
-    and every newcomer in newcomers { fits_in(entries, newcomer, compare) }
+  spec can_be_placed = every newcomer in newcomers { fits_in(entries, newcomer, compare, group) }
 
   claim if succeeds { marks_unrankable(result, newcomers, compare) }
   claim if can_be_placed {
@@ -148,7 +153,12 @@ pub fn newcomer_standings<Entry, Group: Key + Copy>(
     key = group(newcomer)
     proof members_are_listed(entries, key, compare, group)
     prove groups.has(key) or members_of(entries, key, compare, group).size == 0
+    proof if can_be_placed { newcomer_joins(entries, newcomer, compare, group) }
     lineup = lineups.get_or_insert_by(key, () => line_up(entries, groups.get(key) else [], compare))
+    proof if can_be_placed {
+      newcomer_follows(entries, members_of(entries, key, compare, group), lineup, newcomer, compare)
+    }
+
     standing = lineup.standing_of_newcomer(entries, newcomer, entries.size + index, compare)
     proof if can_be_placed {
       positions_are_counts(

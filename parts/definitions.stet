@@ -2,7 +2,8 @@
 
 part of ranking
 
-// The comparison puts the rankable entries in one order, which may have ties.
+// The comparison puts all the rankable entries in one order, which may have ties. That's more than
+// the claims ask for, and is enough under any grouping.
 pub spec fn is_consistent<Entry: Exact>(
   entries: [Entry],
   compare: fn(Entry, Entry) -> Comparison,
@@ -18,6 +19,39 @@ pub spec fn is_consistent<Entry: Exact>(
             }
           }
       }
+    }
+  }
+}
+
+// The comparison puts each group in one order. What it says across groups doesn't matter.
+pub spec fn orders_each_group<Entry: Exact, Group: Key>(
+  entries: [Entry],
+  compare: fn(Entry, Entry) -> Comparison,
+  group: fn(Entry) -> Group,
+) -> Bool {
+  every entry in entries {
+    if compare(entry, entry) != :incomparable {
+      have_one_order(entries, members_of(entries, group(entry), compare, group), compare)
+    }
+  }
+}
+
+// The comparison puts the entries at these indexes in one order, which may have ties.
+pub spec fn have_one_order<Entry: Exact>(
+  entries: [Entry],
+  members: [Int],
+  compare: fn(Entry, Entry) -> Comparison,
+) -> Bool {
+  every a in members {
+    every b in members {
+      between(entries, a, b, compare) != :incomparable
+        and (between(entries, a, b, compare) == :better)
+          == (between(entries, b, a, compare) == :worse)
+        and every c in members {
+          if between(entries, a, b, compare) == :better {
+            between(entries, a, c, compare) == :better or between(entries, c, b, compare) == :better
+          }
+        }
     }
   }
 }
@@ -212,13 +246,17 @@ pub spec fn are_placed_right<Entry: Exact, Group: Key>(
   }
 }
 
-// The comparison would still be consistent with the newcomer among the entries.
-pub spec fn fits_in<Entry: Exact>(
+// The group that a rankable newcomer joins would have one order with the newcomer in it.
+pub spec fn fits_in<Entry: Exact, Group: Key>(
   entries: [Entry],
   newcomer: Entry,
   compare: fn(Entry, Entry) -> Comparison,
+  group: fn(Entry) -> Group,
 ) -> Bool {
-  is_consistent(entries + [newcomer], compare)
+  if compare(newcomer, newcomer) != :incomparable {
+    joined = entries + [newcomer]
+    have_one_order(joined, members_of(joined, group(newcomer), compare, group), compare)
+  }
 }
 
 // If the newcomer has a standing, it counts its group's members, and comes after all of them.

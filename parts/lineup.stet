@@ -18,12 +18,18 @@ fn line_up<Entry>(
     is_permutation(result.order, members) and are_bounds(result.bounds, result.order.size)
   }
 
-  claim if is_consistent(entries, compare) and are_members(entries, members, compare) {
+  claim if have_one_order(entries, members, compare) and are_members(entries, members, compare) {
     succeeds and result.is_of(entries, members, compare)
   }
 
   var order = copy members
   order.sort_with((i, j) => compare(entries[i], entries[j]) == :better)
+
+  // The sorted indexes are still the members, so they have one order too.
+  proof if have_one_order(entries, members, compare) {
+    same_members_have_one_order(entries, members, order, compare)
+  }
+
   bounds = find_ties(entries, order, compare)
   Lineup { order, bounds }
 }
@@ -38,7 +44,9 @@ fn find_ties<Entry>(
     are_bounds(result, order.size) and are_ties(entries, order, result, compare)
   }
 
-  claim if is_consistent(entries, compare) and is_in_order(entries, order, compare) { succeeds }
+  claim if have_one_order(entries, order, compare) and is_in_order(entries, order, compare) {
+    succeeds
+  }
 
   var bounds: List<Int> = [0], start = 0
   for at, index in order {
@@ -106,8 +114,8 @@ fn Lineup.standing_of_newcomer<Entry>(
   compare: fn(Entry, Entry) -> Comparison,
 ) -> Standing fails InconsistentComparison {
   spec can_be_placed = @is_sound(entries, compare)
-    and fits_in(entries, newcomer, compare)
-    and compare(newcomer, newcomer) != :incomparable
+    and follows_the_order(entries, @order, newcomer, compare)
+    and compare(newcomer, newcomer) == :tied
 
   claim if can_be_placed {
     succeeds

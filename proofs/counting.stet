@@ -10,7 +10,7 @@ spec fn Standing.is_of<Entry: Exact>(
   index: Int,
   compare: fn(Entry, Entry) -> Comparison,
 ) -> Bool {
-  is_consistent(entries, compare)
+  have_one_order(entries, members, compare)
     and are_members(entries, members, compare)
     and members.has(index)
     and @counts(entries, members, entries[index], index, compare)
@@ -136,7 +136,7 @@ proof fn some_member_opens_the_tie<Entry: Exact>(
   index: Int,
   compare: fn(Entry, Entry) -> Comparison,
 ) {
-  require is_consistent(entries, compare),
+  require have_one_order(entries, members, compare),
     are_members(entries, members, compare),
     members.has(index)
   decreases index
@@ -159,7 +159,7 @@ proof fn places_respect_the_comparison<Entry: Exact, Group: Key>(
   compare: fn(Entry, Entry) -> Comparison,
   group: fn(Entry) -> Group,
 ) {
-  require is_consistent(entries, compare), marks_unrankable(standings, entries, compare)
+  require orders_each_group(entries, compare, group), marks_unrankable(standings, entries, compare)
   require stands_right(standings, entries, i, compare, group),
     stands_right(standings, entries, j, compare, group)
   claim are_placed_right(standings, entries, i, j, compare, group)

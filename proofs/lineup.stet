@@ -124,7 +124,7 @@ proof fn tie_divides<Entry: Exact>(
   at: Int,
   compare: fn(Entry, Entry) -> Comparison,
 ) {
-  require is_consistent(entries, compare), lineup.is_of(entries, members, compare)
+  require have_one_order(entries, members, compare), lineup.is_of(entries, members, compare)
   require 0 <= tie < lineup.bounds.size - 1, lineup.bounds[tie] <= at < lineup.bounds[tie + 1]
   claim 0 <= at < lineup.order.size and 0 <= lineup.order[at] < entries.size
   claim divides(
@@ -162,7 +162,7 @@ proof fn ties_before<Entry: Exact>(
   tie: Int,
   compare: fn(Entry, Entry) -> Comparison,
 ) {
-  require is_consistent(entries, compare), lineup.is_of(entries, members, compare)
+  require have_one_order(entries, members, compare), lineup.is_of(entries, members, compare)
   require 0 <= tie < lineup.bounds.size
   decreases tie
   claim lineup.order[..lineup.bounds[tie]].count(
@@ -196,7 +196,7 @@ proof fn positions_are_counts<Entry: Exact>(
   spec start = standing.ahead
   spec end = order.size - standing.behind
 
-  require is_consistent(entries, compare), lineup.is_of(entries, members, compare)
+  require have_one_order(entries, members, compare), lineup.is_of(entries, members, compare)
   require divides(entries, order, entry, start, end, compare)
   require standing.distinct_ahead < lineup.bounds.size,
     lineup.bounds[standing.distinct_ahead] == start
@@ -299,7 +299,7 @@ proof fn written_standings_count<Entry: Exact>(
   standings: [Standing?],
   compare: fn(Entry, Entry) -> Comparison,
 ) {
-  require is_consistent(entries, compare), lineup.is_of(entries, members, compare)
+  require have_one_order(entries, members, compare), lineup.is_of(entries, members, compare)
   require lineup.has_written(standings, lineup.order.size)
   claim every index in members { is_counted(entries, members, standings, index, compare) }
 
@@ -339,4 +339,32 @@ proof fn members_are_listed<Entry: Exact, Group: Key>(
   claim every index in 0..entries.size {
     members.has(index) == is_member(entries, index, key, compare, group)
   }
+}
+
+proof fn group_has_one_order<Entry: Exact, Group: Key>(
+  entries: [Entry],
+  key: Group,
+  compare: fn(Entry, Entry) -> Comparison,
+  group: fn(Entry) -> Group,
+) {
+  require orders_each_group(entries, compare, group)
+  claim have_one_order(entries, members_of(entries, key, compare, group), compare)
+
+  members = members_of(entries, key, compare, group)
+  if members.size > 0 {
+    prove is_member(entries, members[0], key, compare, group)
+    prove group(entries[members[0]]) == key
+  }
+}
+
+proof fn same_members_have_one_order<Entry: Exact>(
+  entries: [Entry],
+  members: [Int],
+  order: [Int],
+  compare: fn(Entry, Entry) -> Comparison,
+) {
+  require have_one_order(entries, members, compare), is_permutation(order, members)
+  claim have_one_order(entries, order, compare)
+
+  permutation_has_same_items(order, members)
 }

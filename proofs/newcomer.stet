@@ -51,3 +51,62 @@ proof fn newcomer_divides<Entry: Exact>(
   start = bounds[tie]
   prove if tie < bounds.size - 1 { is_tie(entries, order, start, bounds[tie + 1], compare) }
 }
+
+// The newcomer would be the last member of its group, whose other members keep their order.
+proof fn newcomer_joins<Entry: Exact, Group: Key>(
+  entries: [Entry],
+  newcomer: Entry,
+  compare: fn(Entry, Entry) -> Comparison,
+  group: fn(Entry) -> Group,
+) {
+  spec joined = entries + [newcomer]
+  spec members = members_of(entries, group(newcomer), compare, group)
+
+  require compare(newcomer, newcomer) != :incomparable, fits_in(entries, newcomer, compare, group)
+
+  claim members_of(joined, group(newcomer), compare, group) == members + [entries.size]
+  claim have_one_order(joined, members + [entries.size], compare)
+  claim have_one_order(entries, members, compare)
+
+  prove range_list(0, joined.size) == range_list(0, entries.size) + [entries.size]
+  prove range_list(0, entries.size)
+      .filter(index => is_member(joined, index, group(newcomer), compare, group))
+    == members
+  prove members_of(joined, group(newcomer), compare, group) == members + [entries.size]
+  prove every a in members { 0 <= a < entries.size and (members + [entries.size]).has(a) }
+  prove every a in members {
+    every b in members {
+      between(entries, a, b, compare) == between(joined, a, b, compare)
+    }
+  }
+}
+
+proof fn newcomer_follows<Entry: Exact>(
+  entries: [Entry],
+  members: [Int],
+  lineup: Lineup,
+  newcomer: Entry,
+  compare: fn(Entry, Entry) -> Comparison,
+) {
+  spec joined = entries + [newcomer]
+  spec all = members + [entries.size]
+
+  require lineup.is_of(entries, members, compare), have_one_order(joined, all, compare)
+
+  claim follows_the_order(entries, lineup.order, newcomer, compare)
+  claim compare(newcomer, newcomer) == :tied
+
+  permutation_has_same_items(lineup.order, members)
+  prove all.has(entries.size)
+  prove between(joined, entries.size, entries.size, compare) == :tied
+  prove every a in lineup.order { 0 <= a < entries.size and all.has(a) }
+  prove every a in lineup.order {
+    versus(entries, a, newcomer, compare) == between(joined, a, entries.size, compare)
+  }
+
+  prove every a in lineup.order {
+    every b in lineup.order {
+      between(entries, a, b, compare) == between(joined, a, b, compare)
+    }
+  }
+}
