@@ -129,6 +129,63 @@ pub fn newcomer_standings(entries: [Entry], newcomers: [Entry]) -> List<Standing
   ranking.newcomer_standings(entries, newcomers, compare, group)
 }
 
+// Each newcomer's rank is the one that the definitions give it, once it's the last of the entries.
+pub fn newcomer_ranks(entries: [Entry], newcomers: [Entry], convention: Convention) -> List<Rank?> {
+  spec can_be_placed = every newcomer in newcomers {
+    ranking.fits_in(entries, newcomer, compare, group)
+  }
+
+  claim if succeeds { ranking.marks_unrankable(result, newcomers, compare) }
+  claim if can_be_placed {
+    succeeds and every index, newcomer in newcomers {
+      joined = entries + [newcomer]
+      if result[index] is some(rank) {
+        rank.units
+          == rank_in_tenths(joined, members(joined, newcomer.group), entries.size, convention)
+      }
+    }
+  }
+
+  prove every newcomer in newcomers {
+    every standing: Standing {
+      if can_be_placed
+          and compare(newcomer, newcomer) != :incomparable
+          and ranking.would_stand(standing, entries, newcomer, compare, group) {
+        standing.counts(
+          entries + [newcomer],
+          members(entries + [newcomer], newcomer.group),
+          newcomer,
+          entries.size,
+          compare,
+        )
+      }
+    }
+  } by {
+    if can_be_placed and compare(newcomer, newcomer) != :incomparable {
+      ranking.newcomer_stands_as_last_entry(standing, entries, newcomer, compare, group)
+    }
+  }
+
+  ranking.newcomer_ranks(entries, newcomers, compare, convention, group)
+}
+
+// Asks about one of the newcomers, and then really adds it.
+pub fn is_told_its_real_rank(
+  entries: [Entry],
+  newcomers: [Entry],
+  index: Size,
+  convention: Convention,
+) -> Bool {
+  require index < newcomers.size
+  claim if ranking.orders_each_group(entries + [newcomers[index]], compare, group)
+      and every newcomer in newcomers { ranking.fits_in(entries, newcomer, compare, group) } {
+    succeeds and result
+  }
+
+  told = newcomer_ranks(entries, newcomers, convention)[index]
+  told == ranks(entries + [newcomers[index]], convention)[entries.size]
+}
+
 // One order across all the entries meets the condition of the claims above, under any grouping.
 pub proof fn one_order_is_enough(entries: [Entry], newcomer: Entry) {
   claim if ranking.is_consistent(entries, compare) {

@@ -110,3 +110,60 @@ proof fn newcomer_follows<Entry: Exact>(
     }
   }
 }
+
+// Adding the newcomer changes none of its counts, since it doesn't count itself.
+pub proof fn newcomer_stands_as_last_entry<Entry: Exact, Group: Key>(
+  standing: Standing,
+  entries: [Entry],
+  newcomer: Entry,
+  compare: fn(Entry, Entry) -> Comparison,
+  group: fn(Entry) -> Group,
+) {
+  spec joined = entries + [newcomer]
+  spec all = members_of(joined, group(newcomer), compare, group)
+
+  require compare(newcomer, newcomer) != :incomparable, fits_in(entries, newcomer, compare, group)
+
+  claim if would_stand(standing, entries, newcomer, compare, group) {
+    standing.counts(joined, all, newcomer, entries.size, compare)
+  }
+
+  members = members_of(entries, group(newcomer), compare, group)
+  newcomer_joins(entries, newcomer, compare, group)
+  prove all.has(entries.size)
+  prove versus(joined, entries.size, newcomer, compare) == :tied
+  prove every other in members { 0 <= other < entries.size }
+  counts_ignore_the_newcomer(entries, members, newcomer, compare)
+}
+
+proof fn counts_ignore_the_newcomer<Entry: Exact>(
+  entries: [Entry],
+  members: [Int],
+  newcomer: Entry,
+  compare: fn(Entry, Entry) -> Comparison,
+) {
+  spec joined = entries + [newcomer]
+  spec last = entries.size
+  spec all = members + [last]
+
+  require compare(newcomer, newcomer) == :tied, every other in members { 0 <= other < last }
+
+  claim count_that_are(:better, joined, all, newcomer, compare)
+    == count_that_are(:better, entries, members, newcomer, compare)
+  claim count_that_are(:worse, joined, all, newcomer, compare)
+    == count_that_are(:worse, entries, members, newcomer, compare)
+  claim count_tied_before(last, joined, all, newcomer, compare)
+    == count_tied_before(last, entries, members, newcomer, compare)
+  claim count_tied_after(last, joined, all, newcomer, compare)
+    == count_tied_after(last, entries, members, newcomer, compare)
+  claim count_better_ties(joined, all, newcomer, compare)
+    == count_better_ties(entries, members, newcomer, compare)
+
+  prove every other in members {
+    versus(joined, other, newcomer, compare) == versus(entries, other, newcomer, compare)
+  }
+
+  prove every other in members {
+    opens_a_tie(joined, all, other, compare) == opens_a_tie(entries, members, other, compare)
+  }
+}
