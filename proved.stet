@@ -112,6 +112,19 @@ pub fn tiers(entries: [Entry], count: TierCount, ties: TieRule) -> List<Int?> {
     }
   }
 
+  // Each entry gets the tier that its tie rule picks.
+  claim if ranking.orders_each_group(entries, compare, group) {
+    succeeds and every index, entry in entries {
+      if result[index] is some(tier) {
+        is_picked_tier(tier, entries, members(entries, entry.group), index, count, ties)
+      }
+    }
+  }
+
+  proof if ranking.orders_each_group(entries, compare, group) {
+    ranking.counts_cover_each_group(entries, compare, group)
+  }
+
   prove every a: Standing {
     every b: Standing {
       (if ranking.is_ahead_of(a, b) { a.tier(count, ties) <= b.tier(count, ties) })
@@ -122,6 +135,21 @@ pub fn tiers(entries: [Entry], count: TierCount, ties: TieRule) -> List<Int?> {
   }
 
   ranking.tiers(entries, compare, count, ties, group)
+}
+
+spec fn is_picked_tier(
+  tier: Int,
+  entries: [Entry],
+  rivals: [Int],
+  index: Int,
+  count: TierCount,
+  ties: TieRule,
+) -> Bool {
+  entry = entries.get(index) else return false
+  first = ranking.count_that_are(:better, entries, rivals, entry, compare)
+  own = first + ranking.count_tied_before(index, entries, rivals, entry, compare)
+  last = own + ranking.count_tied_after(index, entries, rivals, entry, compare)
+  ranking.tier_holds(tier, ranking.deciding_position(first, own, last, ties), rivals.size, count)
 }
 
 // A generic function's claims are proved for the comparisons that it's given.

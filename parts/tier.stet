@@ -14,7 +14,15 @@ pub type TieRule =
 
 // Returns a tier from 1, which is the best, to `count`.
 pub fn Standing.tier(self, count: TierCount, ties: TieRule) -> Int {
+  spec own = @ahead + @tied_earlier
+
   claim 1 <= result <= count
+  claim tier_holds(
+    result,
+    deciding_position(@ahead, own, own + @tied_later, ties),
+    own + 1 + @tied_later + @behind,
+    count,
+  )
 
   position_in_tie = match ties {
     :promote => 0
@@ -31,7 +39,7 @@ pub fn Standing.tier(self, count: TierCount, ties: TieRule) -> Int {
 fn tier_at(position: Int, size: Int, count: TierCount) -> Int {
   require 0 <= position < size
   claim 1 <= result <= count
-  claim tier_start(result, size, count) <= position < tier_start(result + 1, size, count)
+  claim tier_holds(result, position, size, count)
 
   small_size = size / count
   large_tiers = size % count
@@ -40,6 +48,20 @@ fn tier_at(position: Int, size: Int, count: TierCount) -> Int {
   } else {
     (position - large_tiers) / small_size + 1
   }
+}
+
+// The position whose tier an entry gets, given its own and the first and last of its tie.
+pub spec fn deciding_position(first: Int, own: Int, last: Int, ties: TieRule) -> Int {
+  match ties {
+    :promote => first
+    :demote => last
+    :middle => (first + last) / 2
+    :split => own
+  }
+}
+
+pub spec fn tier_holds(tier: Int, position: Int, size: Int, count: TierCount) -> Bool {
+  tier_start(tier, size, count) <= position < tier_start(tier + 1, size, count)
 }
 
 // The number of positions in the tiers before this one.

@@ -44,6 +44,52 @@ proof fn counts_cover_the_group<Entry: Exact>(
   prove members.count(other => other == index) == 1
 }
 
+// A member's counts and the member itself make up its whole group.
+spec fn counts_add_up<Entry: Exact>(
+  entries: [Entry],
+  members: [Int],
+  entry: Entry,
+  index: Int,
+  compare: fn(Entry, Entry) -> Comparison,
+) -> Bool {
+  count_that_are(:better, entries, members, entry, compare)
+      + count_tied_before(index, entries, members, entry, compare)
+      + 1
+      + count_tied_after(index, entries, members, entry, compare)
+      + count_that_are(:worse, entries, members, entry, compare)
+    == members.size
+}
+
+pub proof fn counts_cover_each_group<Entry: Exact, Group: Key>(
+  entries: [Entry],
+  compare: fn(Entry, Entry) -> Comparison,
+  group: fn(Entry) -> Group,
+) {
+  require orders_each_group(entries, compare, group)
+  claim every index, entry in entries {
+    if compare(entry, entry) != :incomparable {
+      counts_add_up(
+        entries,
+        members_of(entries, group(entry), compare, group),
+        entry,
+        index,
+        compare,
+      )
+    }
+  } by {
+    if compare(entry, entry) != :incomparable {
+      members_are_listed(entries, group(entry), compare, group)
+      counts_cover_the_group(
+        entries,
+        members_of(entries, group(entry), compare, group),
+        index,
+        entry,
+        compare,
+      )
+    }
+  }
+}
+
 proof fn equals_have_equal_counts<Entry: Exact>(
   entries: [Entry],
   members: [Int],
