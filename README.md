@@ -71,7 +71,7 @@ These hold for any grouping, and any comparison that's consistent within each gr
 - In each group, the fractional ranks add up to the same total as the ordinal ones.
 - A tier is between 1 and the count, and a better entry never gets a worse one. Only `:split` parts a tie.
 - Each entry gets the tier that its tie rule picks, as in the table above.
-- The boundaries between tiers cut a group's positions into parts that differ in size by at most one.
+- Under `:split`, or in a group without ties, the tiers that `tiers` returns differ in size by at most one, and the best ones are the larger.
 - A newcomer is told the rank that `ranks` gives it once it's added, and its standing counts exactly the better, equal and worse entries of its group. That needs each newcomer's group to stay consistent with it added. Groups that no newcomer joins needn't be consistent.
 - `lower_wins` and `higher_wins` are consistent on Ints and F64s, including missing ones and NaNs.
 

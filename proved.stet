@@ -152,6 +152,77 @@ spec fn is_picked_tier(
   ranking.tier_holds(tier, ranking.deciding_position(first, own, last, ties), rivals.size, count)
 }
 
+// Under `split`, or in a group without ties, the tiers that are returned differ in size by at most
+// one, and the best ones are the larger.
+pub fn even_tiers(
+  entries: [Entry],
+  count: TierCount,
+  ties: TieRule,
+  key: Int,
+  tier: Int,
+) -> List<Int?> {
+  spec rivals = members(entries, key)
+  spec is_even = ranking.orders_each_group(entries, compare, group)
+    and (ties == :split or has_no_ties(entries, rivals))
+
+  require 1 <= tier <= count
+
+  claim if is_even {
+    succeeds
+      and rivals.count(index => is_given(result, index, tier))
+        == rivals.size / count + Int(tier <= rivals.size % count)
+  }
+
+  found = tiers(entries, count, ties)
+  proof if is_even {
+    ranking.members_are_listed(entries, key, compare, group)
+    ranking.group_has_one_order(entries, key, compare, group)
+    ranking.tier_gets_its_share(entries, rivals, count, tier, compare)
+    prove every index in rivals {
+      is_given(found, index, tier) == ranking.tier_holds(
+        tier,
+        ranking.position_of(entries, rivals, index, compare),
+        rivals.size,
+        count,
+      )
+    } by {
+      prove 0 <= index < entries.size and entries[index].group == key
+      if found[index] is some(given) {
+        prove is_picked_tier(given, entries, rivals, index, count, ties)
+        if ties != :split {
+          prove tied_before(entries, rivals, index) == 0 and tied_after(entries, rivals, index) == 0
+        }
+
+        prove ranking.tier_holds(
+          given,
+          ranking.position_of(entries, rivals, index, compare),
+          rivals.size,
+          count,
+        )
+        ranking.one_tier_holds(
+          given,
+          tier,
+          ranking.position_of(entries, rivals, index, compare),
+          rivals.size,
+          count,
+        )
+      }
+    }
+  }
+
+  found
+}
+
+spec fn is_given(tiers: [Int?], index: Int, tier: Int) -> Bool {
+  0 <= index < tiers.size and tiers[index] is some(given) and given == tier
+}
+
+spec fn has_no_ties(entries: [Entry], rivals: [Int]) -> Bool {
+  every i in rivals {
+    every j in rivals { i == j or ranking.between(entries, i, j, compare) != :tied }
+  }
+}
+
 // A generic function's claims are proved for the comparisons that it's given.
 pub fn newcomer_standings(entries: [Entry], newcomers: [Entry]) -> List<Standing?> {
   ranking.newcomer_standings(entries, newcomers, compare, group)

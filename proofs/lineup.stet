@@ -328,7 +328,7 @@ spec fn is_counted<Entry: Exact>(
     and standing.counts(entries, members, entries[index], index, compare)
 }
 
-proof fn members_are_listed<Entry: Exact, Group: Key>(
+pub proof fn members_are_listed<Entry: Exact, Group: Key>(
   entries: [Entry],
   key: Group,
   compare: fn(Entry, Entry) -> Comparison,
@@ -341,7 +341,7 @@ proof fn members_are_listed<Entry: Exact, Group: Key>(
   }
 }
 
-proof fn group_has_one_order<Entry: Exact, Group: Key>(
+pub proof fn group_has_one_order<Entry: Exact, Group: Key>(
   entries: [Entry],
   key: Group,
   compare: fn(Entry, Entry) -> Comparison,
