@@ -65,10 +65,11 @@ A call sorts once, and then each newcomer takes a binary search. Ranking a milli
 
 ## What's proved
 These hold for any grouping, and any comparison that's consistent within each group, in calls that don't panic. proved.stet checks them with entries that carry their own table of results, which can stand for any comparison.
-- `ranks`, `tiers`, `standings`, `newcomer_ranks` and `newcomer_standings` don't refuse such a comparison, and they answer none for exactly the unrankable entries.
+- `ranks`, `percentiles`, `tiers`, `standings`, `newcomer_ranks` and `newcomer_standings` don't refuse such a comparison, and they answer none for exactly the unrankable entries.
 - Each rank is just what its convention's definition gives, counting only the rankable entries of its own group.
 - Equal entries get equal ranks, except under ordinal, where the earlier one is ahead. A better entry always ranks ahead of a worse one.
 - In each group, the fractional ranks add up to the same total as the ordinal ones.
+- A percentile is within 1e-12 of the share that its rule counts, and is never negative. Equal entries get the very same one, and a better entry gets a higher one.
 - A tier is between 1 and the count, and a better entry never gets a worse one. Only `:split` parts a tie.
 - Each entry gets the tier that its tie rule picks, as in the table above.
 - Under `:split`, or in a group without ties, the tiers that `tiers` returns differ in size by at most one, and the best ones are the larger.
@@ -76,4 +77,4 @@ These hold for any grouping, and any comparison that's consistent within each gr
 - `lower_wins` and `higher_wins` are consistent on Ints and F64s, including missing ones and NaNs.
 
 ## What's only tested
-Percentiles, which way `lower_wins` and `higher_wins` point, how a rank prints, and the refusal of inconsistent comparisons. The tests compare standings with a plain model that counts, and test/large.stet ranks a million entries. Some indexes inside the package are checked at run time.
+That a whole percentile, such as 100, has no rounding error, which way `lower_wins` and `higher_wins` point, how a rank prints, and the refusal of inconsistent comparisons. The tests compare standings with a plain model that counts, and test/large.stet ranks a million entries. Some indexes inside the package are checked at run time.

@@ -1,5 +1,5 @@
 // The rules in NOTES.md, as claims about the public functions. Users can't import this file.
-import ./ranking { Comparison, Convention, Rank, Standing, TierCount, TieRule }
+import ./ranking { Comparison, Convention, PercentileRule, Rank, Standing, TierCount, TieRule }
 
 // An entry carries its result against every other, so these stand for all comparisons.
 pub data Entry { number: Int, group: Int, results: List<Comparison> }
@@ -90,6 +90,49 @@ spec fn tied_before(entries: [Entry], rivals: [Int], index: Int) -> Int {
 spec fn tied_after(entries: [Entry], rivals: [Int], index: Int) -> Int {
   entry = entries.get(index) else return 0
   ranking.count_tied_after(index, entries, rivals, entry, compare)
+}
+
+pub fn percentiles(entries: [Entry], rule: PercentileRule) -> List<F64?> {
+  claim if succeeds { ranking.marks_unrankable(result, entries, compare) }
+
+  // Rounding never parts equal entries, or brings different ones together.
+  claim if ranking.orders_each_group(entries, compare, group) {
+    succeeds and every i in 0..entries.size {
+      every j in 0..entries.size {
+        if ranking.are_rivals(entries, i, j, compare, group) {
+          result[i] is some(a) and result[j] is some(b) and match compare(entries[i], entries[j]) {
+            :better => a > b
+            :worse => a < b
+            :tied => a == b
+            :incomparable => false
+          }
+        }
+      }
+    }
+  }
+
+  claim if ranking.orders_each_group(entries, compare, group) {
+    succeeds and every index, entry in entries {
+      if result[index] is some(percentile) {
+        rivals = members(entries, entry.group)
+        worse = ranking.count_that_are(:worse, entries, rivals, entry, compare)
+        tied = ranking.count_that_are(:tied, entries, rivals, entry, compare)
+        ranking.is_share(percentile, worse, tied, rivals.size, rule)
+      }
+    }
+  }
+
+  proof if ranking.orders_each_group(entries, compare, group) {
+    ranking.counts_cover_each_group(entries, compare, group)
+  }
+
+  prove every a: Standing {
+    every b: Standing { ranking.percentiles_agree(a, b, rule) }
+  } by {
+    ranking.percentiles_follow_places(a, b, rule)
+  }
+
+  ranking.percentiles(entries, compare, rule, group)
 }
 
 pub fn tiers(entries: [Entry], count: TierCount, ties: TieRule) -> List<Int?> {

@@ -8,7 +8,7 @@
 pub module
 
 part parts/comparison, parts/definitions, parts/lineup, parts/standing, parts/tier
-part proofs/counting, proofs/lineup, proofs/newcomer, proofs/tier
+part proofs/counting, proofs/lineup, proofs/newcomer, proofs/percentile, proofs/tier
 
 // Returns each entry's rank.
 pub fn ranks<Entry, Group: Key + Copy>(

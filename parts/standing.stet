@@ -51,6 +51,10 @@ pub type PercentileRule =
 
 // Returns a number from 0 to 100, which is higher for a better entry.
 pub fn Standing.percentile(self, rule: PercentileRule = :midpoint) -> F64 {
+  spec tied = @tied_earlier + 1 + @tied_later
+
+  claim is_share(result, @behind, tied, @ahead + tied + @behind, rule)
+
   halves = match rule {
     :below => 2 * @behind
     :at_or_below => 2 * (@behind + @tie_size())
@@ -59,4 +63,23 @@ pub fn Standing.percentile(self, rule: PercentileRule = :midpoint) -> F64 {
 
   // Dividing last rounds only once, so that 7 in 100 is exactly 7.
   50.0 * F64(halves) / F64(@group_size())
+}
+
+// The percentile is the share of the group that the rule counts, apart from rounding. `tied`
+// includes the entry itself.
+pub spec fn is_share(
+  percentile: F64,
+  worse: Int,
+  tied: Int,
+  size: Int,
+  rule: PercentileRule,
+) -> Bool {
+  if worse < 0 or tied < 1 or size < worse + tied or size > Int.max_value() { return false }
+  counted = match rule {
+    :below => F64(worse)
+    :at_or_below => F64(worse) + F64(tied)
+    :midpoint => F64(worse) + F64(tied) / 2.0
+  }
+
+  0.0 <= percentile and (percentile - 100.0 * (counted / F64(size))).abs() <= 1e-12
 }

@@ -52,12 +52,15 @@ spec fn counts_add_up<Entry: Exact>(
   index: Int,
   compare: fn(Entry, Entry) -> Comparison,
 ) -> Bool {
-  count_that_are(:better, entries, members, entry, compare)
-      + count_tied_before(index, entries, members, entry, compare)
-      + 1
-      + count_tied_after(index, entries, members, entry, compare)
-      + count_that_are(:worse, entries, members, entry, compare)
-    == members.size
+  tied = count_that_are(:tied, entries, members, entry, compare)
+  count_tied_before(index, entries, members, entry, compare)
+        + 1
+        + count_tied_after(index, entries, members, entry, compare)
+      == tied
+    and count_that_are(:better, entries, members, entry, compare)
+        + tied
+        + count_that_are(:worse, entries, members, entry, compare)
+      == members.size
 }
 
 pub proof fn counts_cover_each_group<Entry: Exact, Group: Key>(

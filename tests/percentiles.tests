@@ -1,4 +1,4 @@
-import ranking { PercentileRule, higher_wins, lower_wins }
+import ranking { PercentileRule, Standing, higher_wins, lower_wins }
 import ./model { Runner }
 
 fn percentiles(marks: [Int?], rule: PercentileRule) -> List<F64?> {
@@ -19,6 +19,14 @@ test "a lone entry is in the middle by default" {
 test "a whole percentile has no rounding error" {
   marks = List.filled_by(100, mark => some(mark))
   expect percentiles(marks, :below) == List.filled_by(100, mark => some(F64(mark)))
+}
+
+test "the first is at exactly 100 and the last at exactly 0, however large the group" (
+  others: u32,
+) {
+  alone = Standing { ahead: 0, distinct_ahead: 0, tied_earlier: 0, tied_later: 0, behind: 0 }
+  expect Standing { ..alone, behind: others }.percentile(:at_or_below) == 100.0
+  expect Standing { ..alone, ahead: others, distinct_ahead: others }.percentile(:below) == 0.0
 }
 
 test "a percentile is the share of the heat that the rule counts" (
