@@ -57,6 +57,7 @@ fn find_ties<Entry>(
     }
 
     check_ties_with_itself(entries[index], index, compare)
+    if at == 0 { continue }
 
     // An entry joins a tie if it equals that tie's first entry and loses to the previous tie's.
     // With near misses, that keeps equal scores together, but two entries of a tie may still

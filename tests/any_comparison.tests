@@ -1,0 +1,51 @@
+// A comparison may be wrong in any way at all. The call then answers or is refused, and never
+// panics.
+
+import random
+import ranking { Comparison, Standing, lower_wins }
+
+// Gives these answers in turn, whatever it's asked, as a tie-break by coin toss would.
+fn next_answer(answers: [Comparison], edit asked: Size) -> Comparison {
+  asked += 1
+  answers.get(asked - 1) else :tied
+}
+
+test "a comparison that changes its mind about an entry doesn't cause a panic" {
+  var asked: Size = 0
+  found = ranking.ranks([7], (_, _) => next_answer([:tied, :tied, :better], edit asked), :dense)
+  expect found == [1]
+}
+
+// Answers at random once in `size * 10` times, so that some calls get through and some don't.
+fn mostly_right(a: Int, b: Int, size: Size, edit rng: random.Rng) -> Comparison {
+  if rng.below(size * 10 + 1) == 0 { Comparison.all[rng.below(4)] } else { lower_wins(a, b) }
+}
+
+// Whatever their order, the ranked entries take each ordinal place once.
+fn expect_one_of_each_place(found: [Standing?]) {
+  places = found.filter_map(standing => standing?.rank(:ordinal)).sorted()
+  expect places == List.filled_by(places.size, at => ranking.Rank(at + 1))
+}
+
+test "a comparison that sometimes answers at random is refused, or gets an answer for each entry" {
+  size = each(1, 2, 3, 8, 100)
+  var rng = random.new(1), refused = 0
+  for _ in 0..500 {
+    scores = List.filled_by(size, _ => rng.below(5))
+    {
+      found = ranking.standings(scores, (a, b) => mostly_right(a, b, size, edit rng))
+      expect found.size == size
+      expect_one_of_each_place(found)
+
+      newcomers = [0, 2, 9]
+      told =
+        ranking.newcomer_standings(scores, newcomers, (a, b) => mostly_right(a, b, size, edit rng))
+      expect told.size == newcomers.size
+    } catch refusal {
+      expect refusal.first < size + 3 and refusal.second < size + 3
+      refused += 1
+    }
+  }
+
+  expect 0 < refused < 500
+}
