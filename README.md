@@ -74,7 +74,7 @@ These hold for any grouping, and any comparison that's consistent within each gr
 - Each entry gets the tier that its tie rule picks, as in the table above.
 - Under `:split`, or in a group without ties, the tiers that `tiers` returns differ in size by at most one, and the best ones are the larger.
 - A newcomer is told the rank that `ranks` gives it once it's added, and its standing counts exactly the better, equal and worse entries of its group. That needs each newcomer's group to stay consistent with it added. Groups that no newcomer joins needn't be consistent.
-- `lower_wins` and `higher_wins` are consistent on Ints and F64s, including missing ones and NaNs.
+- `lower_wins` and `higher_wins` are consistent on Ints and F64s, including missing ones and NaNs, and point the way that their names say.
 
 ## What's only tested
-That a whole percentile, such as 100, has no rounding error, which way `lower_wins` and `higher_wins` point, how a rank prints, and the refusal of inconsistent comparisons. The tests compare standings with a plain model that counts, and test/large.stet ranks a million entries. Some indexes inside the package are checked at run time.
+That a whole percentile, such as 100, has no rounding error, how a rank prints, and the refusal of inconsistent comparisons. The tests compare standings with a plain model that counts, and test/large.stet ranks a million entries. Some indexes inside the package are checked at run time.

@@ -347,6 +347,16 @@ pub proof fn scores_compare_consistently(points: [Int?], times: [F64?]) {
   claim ranking.is_consistent(times, (a, b) => ranking.lower_wins(a, b))
 }
 
+// They point the way that their names say, and can compare any numbers but NaNs.
+pub proof fn scores_compare_as_named(a: Int, b: Int, x: F64, y: F64) {
+  claim ranking.lower_wins(a, b) == if a < b { :better } else if a > b { :worse } else { :tied }
+  claim ranking.higher_wins(a, b) == if a > b { :better } else if a < b { :worse } else { :tied }
+  claim (ranking.lower_wins(x, y) == :better) == (x < y)
+  claim (ranking.higher_wins(x, y) == :better) == (x > y)
+  claim (ranking.lower_wins(x, y) == :incomparable) == (x.is_nan() or y.is_nan())
+  claim (ranking.higher_wins(x, y) == :incomparable) == (x.is_nan() or y.is_nan())
+}
+
 pub type Mark = seconds(F64) | centimeters(Int)
 
 fn is_time(mark: Mark) -> Bool { mark is :seconds(_) }
