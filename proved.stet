@@ -266,8 +266,17 @@ spec fn has_no_ties(entries: [Entry], rivals: [Int]) -> Bool {
   }
 }
 
-// A generic function's claims are proved for the comparisons that it's given.
+// `group` is only asked about rankable entries, so it may rely on their having a score. These two
+// also get the generic functions' own claims proved for these entries.
+pub fn standings(entries: [Entry]) -> List<Standing?> {
+  claim before group(entry) { compare(entry, entry) != :incomparable }
+
+  ranking.standings(entries, compare, group)
+}
+
 pub fn newcomer_standings(entries: [Entry], newcomers: [Entry]) -> List<Standing?> {
+  claim before group(entry) { compare(entry, entry) != :incomparable }
+
   ranking.newcomer_standings(entries, newcomers, compare, group)
 }
 
