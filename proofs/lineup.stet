@@ -178,7 +178,6 @@ proof fn ties_before<Entry: Exact>(
     permutation_has_same_items(order, members)
     prove opens_a_tie(entries, members, order[start], compare)
     prove every at in start + 1..end { not opens_a_tie(entries, members, order[at], compare) }
-    count_of_span(order[start..end], index => opens_a_tie(entries, members, index, compare), 0, 1)
   }
 }
 
@@ -282,13 +281,6 @@ proof fn better_ties_are_counted<Entry: Exact>(
     other => versus(entries, other, entry, compare) == :better
       and opens_a_tie(entries, members, other, compare)
   ) == 0
-
-  count_same(
-    order[..start],
-    other => versus(entries, other, entry, compare) == :better
-      and opens_a_tie(entries, members, other, compare),
-    other => opens_a_tie(entries, members, other, compare),
-  )
 }
 
 // Once a lineup has written its standings, they're right.
@@ -349,12 +341,6 @@ pub proof fn group_has_one_order<Entry: Exact, Group: Key>(
 ) {
   require orders_each_group(entries, compare, group)
   claim have_one_order(entries, members_of(entries, key, compare, group), compare)
-
-  members = members_of(entries, key, compare, group)
-  if members.size > 0 {
-    prove is_member(entries, members[0], key, compare, group)
-    prove group(entries[members[0]]) == key
-  }
 }
 
 proof fn same_members_have_one_order<Entry: Exact>(
@@ -365,6 +351,4 @@ proof fn same_members_have_one_order<Entry: Exact>(
 ) {
   require have_one_order(entries, members, compare), is_permutation(order, members)
   claim have_one_order(entries, order, compare)
-
-  permutation_has_same_items(order, members)
 }

@@ -95,20 +95,6 @@ proof fn newcomer_follows<Entry: Exact>(
 
   claim follows_the_order(entries, lineup.order, newcomer, compare)
   claim compare(newcomer, newcomer) == :tied
-
-  permutation_has_same_items(lineup.order, members)
-  prove all.has(entries.size)
-  prove between(joined, entries.size, entries.size, compare) == :tied
-  prove every a in lineup.order { 0 <= a < entries.size and all.has(a) }
-  prove every a in lineup.order {
-    versus(entries, a, newcomer, compare) == between(joined, a, entries.size, compare)
-  }
-
-  prove every a in lineup.order {
-    every b in lineup.order {
-      between(entries, a, b, compare) == between(joined, a, b, compare)
-    }
-  }
 }
 
 // Adding the newcomer changes none of its counts, since it doesn't count itself.
@@ -130,9 +116,6 @@ pub proof fn newcomer_stands_as_last_entry<Entry: Exact, Group: Key>(
 
   members = members_of(entries, group(newcomer), compare, group)
   newcomer_joins(entries, newcomer, compare, group)
-  prove all.has(entries.size)
-  prove versus(joined, entries.size, newcomer, compare) == :tied
-  prove every other in members { 0 <= other < entries.size }
   counts_ignore_the_newcomer(entries, members, newcomer, compare)
 }
 

@@ -46,10 +46,12 @@ pub proof fn tier_gets_its_share<Entry: Exact>(
     index => tier_holds(tier, position_of(entries, members, index, compare), size, count)
   ) == size / count + Int(tier <= size % count)
 
+  // Every member's position is inside the group.
   prove every index in members { 0 <= position_of(entries, members, index, compare) < size } by {
     counts_cover_the_group(entries, members, index, entries[index], compare)
   }
 
+  // Of any two members, one comes first, so they don't share a position.
   prove every i in members {
     every j in members {
       i == j
@@ -62,7 +64,6 @@ pub proof fn tier_gets_its_share<Entry: Exact>(
 
   from = tier_start(tier, size, count)
   to = tier_start(tier + 1, size, count)
-  prove 0 <= from <= to <= size and to - from == size / count + Int(tier <= size % count)
   span_is_filled(members, index => position_of(entries, members, index, compare), from, to)
 }
 
