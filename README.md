@@ -77,5 +77,17 @@ These hold for any grouping, and any comparison that's consistent within each gr
 - `standings` and `newcomer_standings`, which the other calls go through, only ask `group` about rankable entries.
 - `lower_wins` and `higher_wins` are consistent on Ints and F64s, including missing ones and NaNs, and point the way that their names say.
 
+The proofs stop in these places:
+- They don't rule out a panic. Some indexes inside the package are checked at run time.
+- They take it that your comparison and `group` give the same answer each time, and have no effects.
+- If a group that's looked at is inconsistent and the call isn't refused, all that's proved of the answers is that exactly the unrankable entries get none.
+
 ## What's only tested
-That a whole percentile, such as 100, has no rounding error, how a rank prints, and the refusal of inconsistent comparisons. The tests compare standings with a plain model that counts, and test/large.stet ranks a million entries. Some indexes inside the package are checked at run time.
+- The refusal of inconsistent comparisons, and that one such group fails the whole call.
+- That near misses, as in "within one is a tie", are either refused or ranked without parting equal scores or putting a better one behind. That's tried on every list of up to seven scores from 0 to 4, with competition ranks. Ordinal ranks and `:split` go by the order of your list, so inside such a tie they can put a better score behind.
+- That a comparison which answers at random causes no panic.
+- That the comparison is never asked about entries of two groups.
+- That a whole percentile, such as 100, has no rounding error.
+- The defaults for `group` and the percentile rule, `lower_wins` and `higher_wins` on tuples, and how a rank prints.
+
+The tests also compare standings with a plain model that counts, and test/large.stet ranks a million entries.
