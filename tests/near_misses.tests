@@ -54,3 +54,13 @@ test "near misses that aren't refused never part equal scores or put a better on
     expect_fair_or_refused(scores)
   }
 }
+
+test "a newcomer that would make a chain of near misses is refused" {
+  (scores, newcomer) = each(([1, 2], 0), ([1, 2], 3), ([1, 3], 2), ([2, 1], 0))
+  expect ranking.newcomer_ranks(
+    scores,
+    [newcomer],
+    within_one,
+    :ordinal,
+  ) fails InconsistentComparison { first: 1, second: 2 }
+}
