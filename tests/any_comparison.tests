@@ -49,3 +49,19 @@ test "a comparison that sometimes answers at random is refused, or gets an answe
 
   expect 0 < refused < 500
 }
+
+// The newcomer, which is -1, does as the table says against the score at each index, and they do
+// as it says against the newcomer. The two needn't agree.
+fn by_table(a: Int, b: Int, outcomes: [(Comparison, Comparison)]) -> Comparison {
+  if (a < 0) == (b < 0) { lower_wins(a, b) } else if a < 0 { outcomes[b].0 } else { outcomes[a].1 }
+}
+
+test "whatever is said of a newcomer, it's never told one standing and then given another" {
+  scores: List<Int> = each([0, 0], [0, 1], [1, 0])
+  outcomes = List.filled_by(2, _ => (each(Comparison.all), each(Comparison.all)))
+  {
+    told = ranking.newcomer_standings(scores, [-1], (a, b) => by_table(a, b, outcomes))
+    real = ranking.standings(scores + [-1], (a, b) => by_table(a, b, outcomes))
+    expect told[0] == real[scores.size]
+  } catch _ {}
+}

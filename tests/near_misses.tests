@@ -46,13 +46,13 @@ fn has_a_chain(scores: [Int]) -> Bool {
   scores.any(score => scores.has(score + 1) and scores.has(score + 2))
 }
 
+// Returns every list of this many scores from 0 to 4. Each is a number's digits in base 5.
+fn every_list(size: Size) -> List<List<Int>> {
+  List.filled_by(5.pow(size), number => List.filled_by(size, place => number / 5.pow(place) % 5))
+}
+
 test "near misses that aren't refused never part equal scores or put a better one behind" {
-  // Each number's digits in base 5 are one list of scores.
-  size = each(1..=7)
-  for number in 0..5.pow(size) {
-    scores = List.filled_by(size, place => number / 5.pow(place) % 5)
-    expect_fair_or_refused(scores)
-  }
+  for scores in every_list(each(1..=7)) { expect_fair_or_refused(scores) }
 }
 
 test "a newcomer that would make a chain of near misses is refused" {
@@ -63,4 +63,26 @@ test "a newcomer that would make a chain of near misses is refused" {
     within_one,
     :ordinal,
   ) fails InconsistentComparison { first: 1, second: 2 }
+}
+
+fn expect_real_standing_or_refused(scores: [Int], newcomer: Int) {
+  joined = scores + [newcomer]
+  told = ranking.newcomer_standings(scores, [newcomer], within_one) catch _ {
+    expect has_a_chain(joined)
+    return
+  }
+
+  // A repeated score can hide a near miss in the middle of a tie.
+  if not has_a_chain(scores) and Set.of(scores).size == scores.size {
+    expect not has_a_chain(joined)
+  }
+
+  real = ranking.standings(joined, within_one) catch _ { return }
+  expect told[0] == real[scores.size]
+}
+
+test "among near misses, a newcomer is never told one standing and then given another" {
+  for scores in every_list(each(0..=5)) {
+    for newcomer in 0..5 { expect_real_standing_or_refused(scores, newcomer) }
+  }
 }
