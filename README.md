@@ -85,6 +85,7 @@ The proofs stop in these places:
 ## What's only tested
 - The refusal of inconsistent comparisons, and that one such group fails the whole call.
 - That near misses, as in "within one is a tie", are either refused or ranked without parting equal scores or putting a better one behind. That's tried on every list of up to seven scores from 0 to 4, with competition ranks. Ordinal ranks and `:split` go by the order of your list, so inside such a tie they can put a better score behind.
+- That under an inconsistent comparison, a newcomer isn't told one standing and then given another once it's added. That's tried on every list of up to five near misses, and on every comparison of a newcomer with two entries. In the middle of a tie, or further off, a contradiction can still be missed, and then adding the newcomer may be refused.
 - That a comparison which answers at random causes no panic.
 - That the comparison is never asked about entries of two groups.
 - That a whole percentile, such as 100, has no rounding error.

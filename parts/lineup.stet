@@ -116,6 +116,7 @@ fn Lineup.standing_of_newcomer<Entry>(
 ) -> Standing fails InconsistentComparison {
   spec can_be_placed = @is_sound(entries, compare)
     and follows_the_order(entries, @order, newcomer, compare)
+    and is_mutual(entries, @order, newcomer, compare)
     and compare(newcomer, newcomer) == :tied
 
   claim if can_be_placed {
@@ -142,6 +143,18 @@ fn Lineup.standing_of_newcomer<Entry>(
   }
 
   proof if can_be_placed { newcomer_divides(entries, self, newcomer, tie, end, compare) }
+
+  // The search only saw the first entries of ties. A near miss may do differently against the last,
+  // so the newcomer's place has to agree with both ends of each tie around it.
+  for near in max(tie - 1, 0)..min(tie + 2, starts.size) {
+    for at in [@bounds[near], @bounds[near + 1] - 1] {
+      expected: Comparison = if at < start { :worse } else if at < end { :tied } else { :better }
+      if compare(newcomer, entries[@order[at]]) != expected {
+        fail InconsistentComparison { first: @order[at], second: index }
+      }
+    }
+  }
+
   Standing {
     ahead: start,
     distinct_ahead: tie,

@@ -23,6 +23,23 @@ spec fn follows_the_order<Entry: Exact>(
   }
 }
 
+// The comparison says the same of the newcomer and an entry, whichever it's given first.
+spec fn is_mutual<Entry: Exact>(
+  entries: [Entry],
+  order: [Int],
+  newcomer: Entry,
+  compare: fn(Entry, Entry) -> Comparison,
+) -> Bool {
+  every index in order {
+    0 <= index < entries.size and match compare(entries[index], newcomer) {
+      :better => compare(newcomer, entries[index]) == :worse
+      :tied => compare(newcomer, entries[index]) == :tied
+      :worse => compare(newcomer, entries[index]) == :better
+      :incomparable => false
+    }
+  }
+}
+
 // It's enough to compare the newcomer with the first entries of the two nearest ties.
 proof fn newcomer_divides<Entry: Exact>(
   entries: [Entry],
@@ -94,6 +111,7 @@ proof fn newcomer_follows<Entry: Exact>(
   require lineup.is_of(entries, members, compare), have_one_order(joined, all, compare)
 
   claim follows_the_order(entries, lineup.order, newcomer, compare)
+  claim is_mutual(entries, lineup.order, newcomer, compare)
   claim compare(newcomer, newcomer) == :tied
 }
 
