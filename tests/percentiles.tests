@@ -53,3 +53,9 @@ test "a percentile is the share of the heat that the rule counts" (
     expect found[index] == 100.0 * counted / F64(times.size)
   }
 }
+
+test "the first is at exactly 100, even where the arithmetic rounds" {
+  behind = each((1 << 49) - 2, (1 << 49) - 4)
+  first = Standing { ahead: 0, distinct_ahead: 0, tied_earlier: 0, tied_later: 0, behind }
+  expect first.percentile(:at_or_below) == 100.0
+}
