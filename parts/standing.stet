@@ -54,6 +54,9 @@ pub fn Standing.percentile(self, rule: PercentileRule = :midpoint) -> F64 {
   spec tied = @tied_earlier + 1 + @tied_later
 
   claim is_share(result, @behind, tied, @ahead + tied + @behind, rule)
+  claim 0.0 <= result <= 100.0
+  claim if rule == :at_or_below and @ahead == 0 { result == 100.0 }
+  claim if rule == :below and @behind == 0 { result == 0.0 }
 
   halves = match rule {
     :below => 2 * @behind

@@ -22,7 +22,7 @@ test "a whole percentile has no rounding error" {
 }
 
 test "the first is at exactly 100 and the last at exactly 0, however large the group" (
-  others: u32,
+  others: Size,
 ) {
   alone = Standing { ahead: 0, distinct_ahead: 0, tied_earlier: 0, tied_later: 0, behind: 0 }
   expect Standing { ..alone, behind: others }.percentile(:at_or_below) == 100.0
