@@ -64,8 +64,10 @@ pub fn Standing.percentile(self, rule: PercentileRule = :midpoint) -> F64 {
     :midpoint => 2 * @behind + @tie_size()
   }
 
-  // Dividing last rounds only once, so that 7 in 100 is exactly 7.
-  50.0 * F64(halves) / F64(@group_size())
+  // Dividing last rounds only once, so that 7 in 100 is exactly 7. In a group of more than 2^48,
+  // the product rounds too, which mustn't move the top off 100 or carry anyone past it.
+  if halves == 2 * @group_size() { return 100.0 }
+  min(50.0 * F64(halves) / F64(@group_size()), 100.0)
 }
 
 // The percentile is the share of the group that the rule counts, apart from rounding. `tied`
