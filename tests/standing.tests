@@ -19,3 +19,5 @@ test "a rank prints its half only if it has one" {
 test "a fractional rank is exact where a float wouldn't be" {
   expect "{Standing { ..standing, ahead: 1 << 55 }.rank(:fractional)}" == "36028797018963970.5"
 }
+
+test "a rank's text is what it prints as" { expect standing.rank(:competition).text() == "4" }
