@@ -1,4 +1,4 @@
-import ranking { Convention, Standing }
+import ranking { Convention, Rank, Standing }
 
 // The second of four entries that are tied, behind three that share one place.
 const standing = Standing { ahead: 3, distinct_ahead: 1, tied_earlier: 1, tied_later: 2, behind: 5 }
@@ -21,3 +21,10 @@ test "a fractional rank is exact where a float wouldn't be" {
 }
 
 test "a rank's text is what it prints as" { expect standing.rank(:competition).text() == "4" }
+
+// The difference between two ranks is a Rank too, so these may be negative.
+test "however a rank is written out, it's exact and has no needless zero" (rank: Rank) {
+  written = each("{rank}", rank.text())
+  expect Rank.read(written) == rank
+  expect written.has('.') == (rank.units % 10 != 0)
+}
