@@ -21,9 +21,13 @@ pub type Convention =
 // The best rank is 1. A mean of consecutive numbers is whole or ends in .5, so one place is exact.
 pub type Rank = Decimal(1)
 
-// A whole rank prints as "2", where a plain Decimal would print "2.0".
+type Tenths = Decimal(1)
+
+// A whole rank is "2". This takes the place of Decimal's method, which would give "2.0".
+pub fn Rank.text(self) -> Text { Tenths.units(@units).text().without_trailing_zeros() }
+
 pub Rank is Shown {
-  fn text(self) -> Text { @text().without_trailing_zeros() }
+  fn text(self) -> Text { @text() }
 }
 
 // The number of rankable entries in the group, including this one.
