@@ -75,7 +75,7 @@ These hold for any grouping, and any comparison that's consistent within each gr
 - Under `:split`, or in a group without ties, the tiers that `tiers` returns differ in size by at most one, and the best ones are the larger.
 - A newcomer is told the rank that `ranks` gives it once it's added, and its standing counts exactly the better, equal and worse entries of its group. That needs each newcomer's group to stay consistent with it added. Groups that no newcomer joins needn't be consistent.
 - `standings` and `newcomer_standings`, which the other calls go through, only ask `group` about rankable entries.
-- `lower_wins` and `higher_wins` are consistent on Ints and F64s, including missing ones and NaNs, and point the way that their names say.
+- `lower_wins` and `higher_wins` are consistent on Ints and F64s, including missing ones and NaNs, and point the way that their names say. A missing score or a NaN is unrankable, and no other is.
 
 The proofs stop in these places:
 - They don't rule out a panic. Some indexes inside the package are checked at run time.

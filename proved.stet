@@ -366,6 +366,15 @@ pub proof fn scores_compare_as_named(a: Int, b: Int, x: F64, y: F64) {
   claim (ranking.higher_wins(x, y) == :incomparable) == (x.is_nan() or y.is_nan())
 }
 
+// A missing score is incomparable, even with itself, so it never takes a place from anyone.
+pub proof fn missing_scores_are_unrankable(a: Int?, b: Int?, x: F64?, y: F64?) {
+  claim (ranking.lower_wins(a, b) == :incomparable) == (a is none or b is none)
+  claim (ranking.higher_wins(a, b) == :incomparable) == (a is none or b is none)
+  claim if x is none or y is none {
+    ranking.lower_wins(x, y) == :incomparable and ranking.higher_wins(x, y) == :incomparable
+  }
+}
+
 pub type Mark = seconds(F64) | centimeters(Int)
 
 fn is_time(mark: Mark) -> Bool { mark is :seconds(_) }
