@@ -64,7 +64,7 @@ The comparison has to be *consistent*: it puts the rankable entries of each grou
 A call sorts once, and then each newcomer takes a binary search. Ranking a million entries takes about half a second.
 
 ## What's proved
-These hold for any grouping, and any comparison that's consistent within each group, in calls that don't panic. proved.stet checks them with entries that carry their own table of results, which can stand for any comparison.
+These hold for any grouping, and any comparison that's consistent within each group. proved.stet checks them with entries that carry their own table of results, which can stand for any comparison.
 - `ranks`, `percentiles`, `tiers`, `standings`, `newcomer_ranks` and `newcomer_standings` don't refuse such a comparison, and they answer none for exactly the unrankable entries.
 - Each rank is just what its convention's definition gives, counting only the rankable entries of its own group.
 - Equal entries get equal ranks, except under ordinal, where the earlier one is ahead. A better entry always ranks ahead of a worse one.
@@ -74,12 +74,12 @@ These hold for any grouping, and any comparison that's consistent within each gr
 - Each entry gets the tier that its tie rule picks, as in the table above.
 - Under `:split`, or in a group without ties, the tiers that `tiers` returns differ in size by at most one, and the best ones are the larger.
 - A newcomer is told the rank that `ranks` gives it once it's added, and its standing counts exactly the better, equal and worse entries of its group. That needs each newcomer's group to stay consistent with it added. Groups that no newcomer joins needn't be consistent.
+- None of those six calls panics, even if the comparison is inconsistent.
 - `standings` and `newcomer_standings`, which the other calls go through, only ask `group` about rankable entries.
 - `lower_wins` and `higher_wins` are consistent on Ints and F64s, including missing ones and NaNs, and point the way that their names say. A missing score or a NaN is unrankable, and no other is.
 
 The proofs stop in these places:
-- They don't rule out a panic. Some indexes inside the package are checked at run time.
-- They take it that your comparison and `group` give the same answer each time, and have no effects.
+- They take it that your comparison and `group` give the same answer each time, have no effects, and don't panic themselves. So the package's indexes are still checked at run time.
 - If a group that's looked at is inconsistent and the call isn't refused, all that's proved of the answers is that exactly the unrankable entries get none.
 
 ## What's only tested

@@ -9,6 +9,7 @@ fn compare(a: Entry, b: Entry) -> Comparison { a.results.get(b.number) else :inc
 fn group(entry: Entry) -> Int { entry.group }
 
 pub fn ranks(entries: [Entry], convention: Convention) -> List<Rank?> {
+  claim never panics
   claim if succeeds { ranking.marks_unrankable(result, entries, compare) }
   claim if ranking.orders_each_group(entries, compare, group) {
     succeeds and every i in 0..entries.size {
@@ -93,6 +94,7 @@ spec fn tied_after(entries: [Entry], rivals: [Int], index: Int) -> Int {
 }
 
 pub fn percentiles(entries: [Entry], rule: PercentileRule) -> List<F64?> {
+  claim never panics
   claim if succeeds { ranking.marks_unrankable(result, entries, compare) }
 
   // Rounding never parts equal entries, or brings different ones together.
@@ -136,6 +138,7 @@ pub fn percentiles(entries: [Entry], rule: PercentileRule) -> List<F64?> {
 }
 
 pub fn tiers(entries: [Entry], count: TierCount, ties: TieRule) -> List<Int?> {
+  claim never panics
   claim if succeeds { ranking.marks_unrankable(result, entries, compare) }
   claim if ranking.orders_each_group(entries, compare, group) {
     succeeds and every i in 0..entries.size {
@@ -266,16 +269,19 @@ spec fn has_no_ties(entries: [Entry], rivals: [Int]) -> Bool {
   }
 }
 
-// `group` is only asked about rankable entries, so it may rely on their having a score. These two
-// also get the generic functions' own claims proved for these entries.
+// `group` is only asked about rankable entries, so it may rely on their having a score. Even an
+// inconsistent comparison causes no panic. These two also get the generic functions' own claims
+// proved for these entries.
 pub fn standings(entries: [Entry]) -> List<Standing?> {
   claim before group(entry) { compare(entry, entry) != :incomparable }
+  claim never panics
 
   ranking.standings(entries, compare, group)
 }
 
 pub fn newcomer_standings(entries: [Entry], newcomers: [Entry]) -> List<Standing?> {
   claim before group(entry) { compare(entry, entry) != :incomparable }
+  claim never panics
 
   ranking.newcomer_standings(entries, newcomers, compare, group)
 }
@@ -286,6 +292,7 @@ pub fn newcomer_ranks(entries: [Entry], newcomers: [Entry], convention: Conventi
     ranking.fits_in(entries, newcomer, compare, group)
   }
 
+  claim never panics
   claim if succeeds { ranking.marks_unrankable(result, newcomers, compare) }
   claim if can_be_placed {
     succeeds and every index, newcomer in newcomers {

@@ -133,6 +133,7 @@ pub fn newcomer_standings<Entry, Group: Key + Copy>(
   var lineups = Map<Group, Lineup>(), found = List<Standing?>()
   for index, newcomer in newcomers {
     invariant marks_unrankable(found, newcomers[..index], compare)
+    invariant every _, lineup in lineups { lineup.is_in_range(entries.size) }
     invariant if can_be_placed {
       every done in 0..index {
         would_stand(found[done], entries, newcomers[done], compare, group)

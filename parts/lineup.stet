@@ -14,8 +14,10 @@ fn line_up<Entry>(
   members: [Int],
   compare: fn(Entry, Entry) -> Comparison,
 ) -> Lineup fails InconsistentComparison {
+  proved require are_indexes(members, entries.size)
+
   claim if succeeds {
-    is_permutation(result.order, members) and are_bounds(result.bounds, result.order.size)
+    is_permutation(result.order, members) and result.is_in_range(entries.size)
   }
 
   claim if have_one_order(entries, members, compare) and are_members(entries, members, compare) {
@@ -23,6 +25,7 @@ fn line_up<Entry>(
   }
 
   var order = copy members
+  prove every index in order { 0 <= index < entries.size }
   order.sort_with((i, j) => compare(entries[i], entries[j]) == :better)
 
   // The sorted indexes are still the members, so they have one order too.
@@ -40,6 +43,8 @@ fn find_ties<Entry>(
   order: [Int],
   compare: fn(Entry, Entry) -> Comparison,
 ) -> List<Int> fails InconsistentComparison {
+  proved require are_indexes(order, entries.size)
+
   claim if succeeds {
     are_bounds(result, order.size) and are_ties(entries, order, result, compare)
   }
@@ -83,6 +88,8 @@ fn find_ties<Entry>(
 fn Lineup.write_standings(self, edit standings: [Standing?]) {
   spec is_sound = are_bounds(@bounds, @order.size) and @order.all_distinct(index => index)
 
+  proved require @is_in_range(standings.size)
+
   claim standings.size == (old standings).size
   claim every index in 0..standings.size {
     @order.has(index) or standings[index] == (old standings)[index]
@@ -118,6 +125,8 @@ fn Lineup.standing_of_newcomer<Entry>(
     and follows_the_order(entries, @order, newcomer, compare)
     and is_mutual(entries, @order, newcomer, compare)
     and compare(newcomer, newcomer) == :tied
+
+  proved require @is_in_range(entries.size)
 
   claim if can_be_placed {
     succeeds

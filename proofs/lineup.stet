@@ -2,6 +2,10 @@
 
 part of ranking
 
+spec fn are_indexes(indexes: [Int], size: Int) -> Bool {
+  every index in indexes { 0 <= index < size }
+}
+
 // These are the indexes of rankable entries, in rising order.
 spec fn are_members<Entry: Exact>(
   entries: [Entry],
@@ -60,6 +64,11 @@ spec fn are_ties<Entry: Exact>(
   every tie in 0..bounds.size - 1 {
     is_tie(entries, order, bounds[tie], bounds[tie + 1], compare)
   }
+}
+
+// This much holds of a lineup of `size` entries, even if the comparison is inconsistent.
+spec fn Lineup.is_in_range(self, size: Int) -> Bool {
+  are_indexes(@order, size) and are_bounds(@bounds, @order.size)
 }
 
 spec fn Lineup.is_of<Entry: Exact>(
