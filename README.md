@@ -44,7 +44,9 @@ Every call takes the optional `group`. To show several numbers for each entry, c
 ## The choices
 **The comparison** says whether its first entry is `:better`, `:tied`, `:worse` or `:incomparable`. `lower_wins` and `higher_wins` do that for any score with an order, including a tuple such as `(points, goals)`. An entry that's incomparable with itself, as one with a missing score or a NaN is, gets none and isn't counted.
 
-The comparison has to be *consistent*: it puts the rankable entries of each group in one order, with ties. It's never asked about entries of two groups, so one event can have times and another distances. "Within a second is a tie" isn't consistent, so round the scores instead. A call fails with `InconsistentComparison` if it comes across a contradiction, but it doesn't try every pair, so it may miss one. If "within one" is a tie, the scores `[2, 1, 3]` all come first, while `[1, 2, 1, 3, 2]` is refused, since ranking it would part the two 2s.
+The comparison has to be *consistent*: it puts the rankable entries of each group in one order, with ties. It's never asked about entries of two groups, so one event can have times and another distances. "Within a second is a tie" isn't consistent, so round the scores instead. Nor is "whoever won their match", since three teams can beat each other in a circle.
+
+Don't count on being told. A call checks each entry and newcomer against a few of its neighbors, and fails with `InconsistentComparison` if they contradict its place. It doesn't try every pair, and if it misses a contradiction, equal entries can get different ranks, and a better one can rank behind a worse one. A circle of three is ranked 1, 2, 3. If "within one" is a tie, `[1, 2, 3]` is refused, but `[2, 1, 3]` all come first.
 
 **A rank** is an exact decimal that prints as 2 or 2.5. Ordinal ranks break a tie by the order of your list.
 

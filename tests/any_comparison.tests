@@ -65,3 +65,12 @@ test "whatever is said of a newcomer, it's never told one standing and then give
     expect told[0] == real[scores.size]
   } catch _ {}
 }
+
+// README.md warns of this. Each beats the next, so no check of neighbors can see the circle.
+test "three teams that beat each other in a circle aren't noticed" {
+  expect ranking.ranks([0, 1, 2], head_to_head, :competition) == [1, 2, 3]
+}
+
+fn head_to_head(a: Int, b: Int) -> Comparison {
+  if a == b { :tied } else if (a + 1) % 3 == b { :better } else { :worse }
+}
