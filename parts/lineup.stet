@@ -45,17 +45,18 @@ fn find_ties<Entry>(
 ) -> List<Int> fails InconsistentComparison {
   proved require are_indexes(order, entries.size)
 
-  claim if succeeds {
-    are_bounds(result, order.size) and are_ties(entries, order, result, compare)
-  }
+  // This stands alone so that it's also known for a comparison that has effects.
+  claim if succeeds { are_bounds(result, order.size) }
 
+  claim if succeeds { are_ties(entries, order, result, compare) }
   claim if have_one_order(entries, order, compare) and is_in_order(entries, order, compare) {
     succeeds
   }
 
   var bounds: List<Int> = [0], start = 0
   for at, index in order {
-    invariant are_bounds(bounds, start) and are_ties(entries, order, bounds, compare)
+    invariant are_bounds(bounds, start)
+    invariant are_ties(entries, order, bounds, compare)
     invariant 0 <= start < max(at, 1)
     invariant every done in start..at {
       between(entries, order[start], order[done], compare) == :tied
