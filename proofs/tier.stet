@@ -48,6 +48,7 @@ pub proof fn tier_gets_its_share<Entry: Exact>(
 
   // Every member's position is inside the group.
   prove every index in members { 0 <= position_of(entries, members, index, compare) < size } by {
+    // The better, equal and worse members make up the whole group.
     counts_cover_the_group(entries, members, index, entries[index], compare)
   }
 
@@ -58,8 +59,8 @@ pub proof fn tier_gets_its_share<Entry: Exact>(
         or position_of(entries, members, i, compare) != position_of(entries, members, j, compare)
     }
   } by {
-    comes_first(entries, members, i, j, compare)
-    comes_first(entries, members, j, i, compare)
+    comes_first(entries, members, i, j, compare)  // If i is better, or equal and earlier.
+    comes_first(entries, members, j, i, compare)  // If j is.
   }
 
   from = tier_start(tier, size, count)
