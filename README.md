@@ -52,7 +52,7 @@ Don't count on being told. A call checks each entry and newcomer against a few o
 
 **A percentile** is the share of the group, from 0 to 100, that's worse (`:below`), that's worse or tied, counting the entry itself (`:at_or_below`), or halfway between those (`:midpoint`, the default).
 
-**Tiers** are numbered from 1, the best. If a group doesn't divide evenly, the best tiers get one entry more. A tie that straddles a boundary goes by your rule, and keeping it whole may leave tiers uneven or empty.
+**Tiers** are numbered from 1, the best. Asking for fewer than one panics, so check a count from outside with `TierCount.of`. If a group doesn't divide evenly, the best tiers get one entry more. A tie that straddles a boundary goes by your rule, and keeping it whole may leave tiers uneven or empty.
 
 | Rule | The tie goes |
 |-|-|
@@ -76,7 +76,7 @@ These hold for any grouping, and any comparison that's consistent within each gr
 - Each entry gets the tier that its tie rule picks, as in the table above.
 - Under `:split`, or in a group without ties, the tiers that `tiers` returns differ in size by at most one, and the best ones are the larger.
 - A newcomer is told the rank that `ranks` gives it once it's added, and its standing counts exactly the better, equal and worse entries of its group. That needs each newcomer's group to stay consistent with it added. Groups that no newcomer joins needn't be consistent.
-- None of those six calls panics, even if the comparison is inconsistent.
+- Given a valid tier count, none of those six calls panics, even if the comparison is inconsistent.
 - `standings` and `newcomer_standings`, which the other calls go through, only ask `group` about rankable entries.
 - `lower_wins` and `higher_wins` are consistent on Ints and F64s, including missing ones and NaNs, and point the way that their names say. A missing score or a NaN is unrankable, and no other is.
 
