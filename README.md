@@ -71,7 +71,8 @@ These hold for any grouping, and any comparison that's consistent within each gr
 - Each rank is just what its convention's definition gives, counting only the rankable entries of its own group.
 - Equal entries get equal ranks, except under ordinal, where the earlier one is ahead. A better entry always ranks ahead of a worse one.
 - In each group, the fractional ranks add up to the same total as the ordinal ones.
-- A percentile is within 1e-12 of the share that its rule counts, and is from 0 to 100. The first is at exactly 100 under `:at_or_below`, and the last at exactly 0 under `:below`. Equal entries get the very same one, and a better entry gets a higher one.
+- A percentile is within 1e-12 of the share that its rule counts, and is never negative. Equal entries get the very same one, and a better entry gets a higher one.
+- `Standing.percentile`, which `percentiles` calls, never goes past 100. It puts the first at exactly 100 under `:at_or_below`, and the last at exactly 0 under `:below`.
 - A tier is between 1 and the count, and a better entry never gets a worse one. Only `:split` parts a tie.
 - Each entry gets the tier that its tie rule picks, as in the table above.
 - Under `:split`, or in a group without ties, the tiers that `tiers` returns differ in size by at most one, and the best ones are the larger.
@@ -87,7 +88,7 @@ The proofs stop in these places:
 ## What's only tested
 - The refusal of inconsistent comparisons, and that one such group fails the whole call.
 - That near misses, as in "within one is a tie", are either refused or ranked without parting equal scores or putting a better one behind. That's tried on every list of up to seven scores from 0 to 4, with competition ranks. Ordinal ranks and `:split` go by the order of your list, so inside such a tie they can put a better score behind.
-- That under an inconsistent comparison, a newcomer isn't told one standing and then given another once it's added. That's tried on every list of up to five near misses, and on every comparison of a newcomer with two entries. In the middle of a tie, or further off, a contradiction can still be missed, and then adding the newcomer may be refused.
+- That under an inconsistent comparison, a newcomer isn't told one standing and then given another once it's added. That's tried on every list of up to five near misses, and on every comparison of a newcomer with two entries. In the middle of a tie, or further off, a contradiction can still be missed, and then the newcomer may be refused or placed elsewhere once it's added.
 - That a comparison which answers at random causes no panic.
 - That the comparison is never asked about entries of two groups.
 - That any other whole percentile, such as 7, has no rounding error.
