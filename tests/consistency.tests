@@ -1,0 +1,150 @@
+// A group of up to 64 is refused exactly if its comparison is inconsistent.
+
+import ranking { Comparison, InconsistentComparison, higher_wins, lower_wins }
+
+table Team | points: Int {
+  a        | 6
+  b        | 6
+  c        | 6
+  d        | 0
+}
+
+// Goes by points, and then by who won their match.
+fn by_results(first: Team, second: Team, wins: [(Team, Team)]) -> Comparison {
+  higher_wins((first.points, wins.has((first, second))), (second.points, wins.has((second, first))))
+}
+
+fn league(first: Team, second: Team) -> Comparison {
+  by_results(first, second, [(:a, :b), (:b, :c), (:c, :a)])
+}
+
+fn near(first: Int?, second: Int?) -> Comparison {
+  (some(a), some(b)) = (first, second) else return :incomparable
+  if (a - b).abs() <= 1 { :tied } else { lower_wins(a, b) }
+}
+
+// Returns 10, 20, 30 and so on.
+fn far_apart(count: Size) -> List<Int?> { List.filled_by(count, i => some(10 * (i + 1))) }
+
+// The test that calls this runs once for each order.
+fn each_order<Entry: Copy + Owned>(entries: [Entry]) -> List<Entry> {
+  var order = List<Entry>()
+  for entry in entries { order.insert(each(0..=order.size), entry) }
+  order
+}
+
+fn expect_refused<Entry>(entries: [Entry], compare: fn(Entry, Entry) -> Comparison) {
+  expect ranking.ranks(entries, compare, :competition) fails InconsistentComparison { .. }
+  expect ranking.percentiles(entries, compare) fails InconsistentComparison { .. }
+  expect ranking.tiers(entries, compare, 2, :promote) fails InconsistentComparison { .. }
+  expect ranking.standings(entries, compare) fails InconsistentComparison { .. }
+}
+
+test "a circle of wins is refused, in whatever order it's passed" {
+  expect_refused(each_order(Team.all), league)
+}
+
+fn league_that_a_wins(first: Team, second: Team) -> Comparison {
+  by_results(first, second, [(:a, :b), (:b, :c), (:a, :c)])
+}
+
+test "wins that make no circle are ranked" {
+  teams: List<Team> = [:c, :d, :a, :b]
+  expect ranking.ranks(teams, league_that_a_wins, :competition) == [3, 4, 1, 2]
+}
+
+test "a circle that runs through two groups is no contradiction" {
+  expect ranking.ranks(Team.all, league, :competition, team => team is :a | :b) == [1, 2, 1, 2]
+}
+
+test "a chain of near misses is refused" {
+  scores: List<Int?> = each([2, 1, 3], [0, 1, 2, 0], [1, 2, 1, 0])
+  expect_refused(scores, near)
+}
+
+test "near misses that make no chain are ranked" {
+  scores: List<Int?> = [1, 2, 5, 6]
+  expect ranking.ranks(scores, near, :competition) == [1, 1, 3, 3]
+}
+
+test "the best and the worst have to be comparable" {
+  expect_refused(each_order([0, 1, 2]), (a, b) => {
+    if (a - b).abs() == 2 { :incomparable } else { lower_wins(a, b) }
+  })
+}
+
+test "a win that's a tie the other way round is refused" {
+  expect_refused(each_order([0, 1]), (a, b) => if a < b { :better } else { :tied })
+}
+
+test "a newcomer that would close a circle is refused" {
+  expect ranking.newcomer_ranks(
+    [Team.a, :b, :d],
+    [:c],
+    league,
+    :competition,
+  ) fails InconsistentComparison { first: 0, second: 3 }
+}
+
+test "newcomers that would only close a circle together are ranked" {
+  expect ranking.newcomer_ranks([Team.a, :d], [:b, :c], league, :competition) == [2, 1]
+}
+
+test "a circle only fails a newcomer that joins its group" {
+  circle = [Team.a, :b, :c]
+  expect ranking.newcomer_ranks(circle, [:d], league, :competition, team => team == :d) == [1]
+  expect ranking.newcomer_ranks(circle, [:d], league, :competition) fails InconsistentComparison {
+    ..,
+  }
+}
+
+// Returns `count` rankable scores, with a chain that the quick checks miss, and five missing ones.
+fn hidden_chain(count: Size) -> List<Int?> {
+  chain: List<Int?> = [2, 1, 3]
+  chain + far_apart(count - 3) + List<Int?>.filled(5, none)
+}
+
+test "every pair is tried among 64 rankable entries, and not among 65" {
+  expect_refused(hidden_chain(64), near)
+  expect ranking.ranks(hidden_chain(65), near, :competition) == List.filled_by(70, i => if i < 65 {
+    some(ranking.Rank(if i < 3 { 1 } else { i + 1 }))
+  } else {
+    none
+  })
+}
+
+test "a newcomer counts towards the 64, and the other newcomers don't" {
+  expect ranking.newcomer_ranks(
+    hidden_chain(63),
+    [5, 7],
+    near,
+    :competition,
+  ) fails InconsistentComparison { first: 1, second: 2 }
+  expect ranking.newcomer_ranks(hidden_chain(64), [5, 7], near, :competition) == [4, 4]
+}
+
+// The lower wins, except that 99 beats 0.
+fn with_an_upset(a: Int, b: Int) -> Comparison {
+  if (a, b) is (0, 99) | (99, 0) { higher_wins(a, b) } else { lower_wins(a, b) }
+}
+
+test "a newcomer is tried against each of 63 entries, and not each of 64" {
+  entries = List.filled_by(64, i => i)
+  expect ranking.newcomer_ranks(
+    entries[..63],
+    [99],
+    with_an_upset,
+    :competition,
+  ) fails InconsistentComparison { first: 0, second: 63 }
+  expect ranking.newcomer_ranks(entries, [99], with_an_upset, :competition) == [65]
+}
+
+test "other groups don't count towards the 64" {
+  scores = far_apart(1000) + [2, 1, 3]
+  expect ranking.ranks(
+    scores,
+    near,
+    :competition,
+    score => score is some(1..=3),
+  ) fails InconsistentComparison { first: 1001, second: 1002 }
+}
