@@ -2,7 +2,7 @@
 // code.
 
 import random
-import ranking { Standing }
+import ranking { Comparison, Standing }
 
 // There are few heats and times, so that generated runners often meet and tie.
 pub type Heat = Int where 0 <= it <= 2
@@ -31,4 +31,20 @@ pub fn standing_of(runners: [Runner], index: Size) -> Standing? {
 pub fn crowd(seed: u64, size: Size) -> List<Runner> {
   var rng = random.new(seed)
   List.filled_by(size, _ => Runner { heat: rng.below(3), seconds: Seconds.of(rng.below(7)) })
+}
+
+// Tries to put the entries in one order that agrees with every pair, by taking off the unbeaten
+// ones as a tie until none are left.
+pub fn can_be_ordered(entries: [Int], compare: fn(Int, Int) -> Comparison) -> Bool {
+  var left = copy entries
+  while not left.is_empty() {
+    best = left.filter(entry => left.all(other => compare(other, entry) != :better))
+    left.retain(entry => not best.has(entry))
+    is_next_tie = not best.is_empty()
+      and best.all(a => best.all(b => compare(a, b) == :tied))
+      and best.all(a => left.all(b => compare(a, b) == :better and compare(b, a) == :worse))
+    if not is_next_tie { return false }
+  }
+
+  true
 }
