@@ -4,10 +4,13 @@
 // for an unrankable entry is none, and that entry isn't counted in any other's. Entries compete
 // only with those for which `group` returns an equal key, and `group` is only asked about rankable
 // ones.
+//
+// A group of up to 64 rankable entries, counting a newcomer, fails the call exactly if the
+// comparison is inconsistent in it. A larger group only gets quick checks.
 
 pub module
 
-part parts/comparison, parts/definitions, parts/lineup, parts/standing, parts/tier
+part parts/comparison, parts/definitions, parts/lineup, parts/pairs, parts/standing, parts/tier
 part proofs/counting, proofs/lineup, proofs/newcomer, proofs/percentile, proofs/tier
 
 // Returns each entry's rank.
@@ -80,6 +83,7 @@ pub fn standings<Entry, Group: Key + Copy>(
     }
 
     lineup = line_up(entries, members, compare)
+    if is_small_group(members.size) { lineup.check_every_pair(entries, compare) }
     lineup.write_standings(edit found)
     prove every index in 0..entries.size {
       lineup.order.has(index) == is_member(entries, index, key, compare, group)
@@ -155,7 +159,12 @@ pub fn newcomer_standings<Entry, Group: Key + Copy>(
     proof members_are_listed(entries, key, compare, group)
     prove groups.has(key) or members_of(entries, key, compare, group).size == 0
     proof if can_be_placed { newcomer_joins(entries, newcomer, compare, group) }
-    lineup = lineups.get_or_insert_by(key, () => line_up(entries, groups.get(key) else [], compare))
+    lineup = lineups.get_or_insert_by(key, () => {
+      rivals = line_up(entries, groups.get(key) else [], compare)
+      if is_small_group(rivals.order.size + 1) { rivals.check_every_pair(entries, compare) }
+      rivals
+    })
+
     proof if can_be_placed {
       newcomer_follows(entries, members_of(entries, key, compare, group), lineup, newcomer, compare)
     }

@@ -165,6 +165,10 @@ fn Lineup.standing_of_newcomer<Entry>(
     }
   }
 
+  if is_small_group(@order.size + 1) {
+    check_place(entries, @order, newcomer, index, start, end, compare)
+  }
+
   Standing {
     ahead: start,
     distinct_ahead: tie,

@@ -67,10 +67,12 @@ test "whatever is said of a newcomer, it's never told one standing and then give
 }
 
 // README.md warns of this. Each beats the next, so no check of neighbors can see the circle.
-test "three teams that beat each other in a circle aren't noticed" {
-  expect ranking.ranks([0, 1, 2], head_to_head, :competition) == [1, 2, 3]
+test "three teams that beat each other in a circle aren't noticed among 65" {
+  expect ranking.ranks(List.filled_by(65, team => team), head_to_head, :competition)[..3]
+    == [1, 2, 3]
 }
 
 fn head_to_head(a: Int, b: Int) -> Comparison {
+  if max(a, b) > 2 { return lower_wins(a, b) }
   if a == b { :tied } else if (a + 1) % 3 == b { :better } else { :worse }
 }

@@ -19,8 +19,8 @@ test "a chain of near misses is refused if it's passed in order" {
 }
 
 // Finding the one pair that doesn't tie could take a comparison of every pair.
-test "near misses pass as one tie if they all tie with the first of them" {
-  expect ranking.ranks([2, 1, 3], within_one, :competition) == [1, 1, 1]
+test "in a large group, near misses pass as one tie if they all tie with the first of them" {
+  expect ranking.ranks([2, 1, 3] + stragglers, within_one, :competition)[..3] == [1, 1, 1]
 }
 
 test "near misses that would part two equal scores are refused" {

@@ -1,0 +1,44 @@
+// Tries every pair of a group. If the comparison has any one order, sorting finds it, so it's
+// enough to ask whether each pair agrees with the lineup, and no triples are needed.
+
+part of ranking
+
+// Whether a group of this many rankable entries has every pair tried when it's ranked.
+fn is_small_group(size: Int) -> Bool { size <= 64 }
+
+// `line_up` has already tried each entry with itself.
+fn Lineup.check_every_pair<Entry>(self, entries: [Entry], compare: fn(Entry, Entry) -> Comparison)
+    fails InconsistentComparison {
+  for tie in 0..@bounds.size - 1 {
+    start = @bounds[tie]
+    for at in start..@bounds[tie + 1] {
+      check_place(entries, @order[..at], entries[@order[at]], @order[at], start, at, compare)
+    }
+  }
+}
+
+// Checks, both ways round, that the entry is worse than those in order[..start], equals those up to
+// `end`, and beats the rest. A failure calls it by `index`.
+fn check_place<Entry>(
+  entries: [Entry],
+  order: [Int],
+  entry: Entry,
+  index: Size,
+  start: Int,
+  end: Int,
+  compare: fn(Entry, Entry) -> Comparison,
+) fails InconsistentComparison {
+  for at, other in order {
+    expected: (Comparison, Comparison) = if at < start {
+      (:better, :worse)
+    } else if at < end {
+      (:tied, :tied)
+    } else {
+      (:worse, :better)
+    }
+
+    if (compare(entries[other], entry), compare(entry, entries[other])) != expected {
+      fail InconsistentComparison { first: other, second: index }
+    }
+  }
+}
