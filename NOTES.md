@@ -17,7 +17,8 @@ These hold for any comparison that's consistent within each group.
 These hold for any comparison that gives the same answer each time.
 
 9. In a group of up to 64 rankable entries, if I get ranks at all, equal entries have equal ones, except under ordinal, and a better entry is never behind a worse one.
-10. A refusal names rankable entries of one inconsistent group.
+10. If `check_consistent` passes, the same is true of groups of any size.
+11. A refusal names rankable entries of one inconsistent group.
 
 ## Other rules
 - A group key of none is a group like any other.

@@ -1,12 +1,13 @@
 // Ranks, percentiles and tiers for entries that may tie.
 //
-// Each function returns a list with one answer for each entry, at that entry's index. The answer
-// for an unrankable entry is none, and that entry isn't counted in any other's. Entries compete
-// only with those for which `group` returns an equal key, and `group` is only asked about rankable
-// ones.
+// Each ranking call returns a list with one answer for each entry, at that entry's index. The
+// answer for an unrankable entry is none, and that entry isn't counted in any other's. Entries
+// compete only with those for which `group` returns an equal key, and `group` is only asked about
+// rankable ones.
 //
 // A group of up to 64 rankable entries, counting a newcomer, fails the call exactly if the
-// comparison is inconsistent in it. A larger group only gets quick checks.
+// comparison is inconsistent in it. A larger group only gets quick checks, so see
+// `check_consistent`.
 
 pub module
 
@@ -186,6 +187,19 @@ pub fn newcomer_standings<Entry, Group: Key + Copy>(
   }
 
   found
+}
+
+// Fails exactly if the comparison is inconsistent in some group, however large. It tries every pair
+// in each group, so its time grows with the square of a group's size.
+pub fn check_consistent<Entry, Group: Key + Copy>(
+  entries: [Entry],
+  compare: fn(Entry, Entry) -> Comparison,
+  group: fn(Entry) -> Group = one_group,
+) fails InconsistentComparison {
+  groups = members_by_group(entries, compare, group)
+  for _, members in groups {
+    line_up(entries, members, compare).check_every_pair(entries, compare)
+  }
 }
 
 // The default for `group`, under which all entries compete with each other.

@@ -10,8 +10,11 @@ fn main() {
   // 7919 shares no factor with the size, so this has each number below it once.
   scores = List.filled_by(size, i => i * 7919 % size)
   for tie_size in [1, 1000, size] { check_ties(scores, tie_size) }
-  for groups in [100, size] { check_groups(scores, groups) }
+  for groups in [100, size / 64, size] { check_groups(scores, groups) }
   check_newcomers(scores)
+
+  // This does try every pair, so it gets fewer entries. Trying every triple would never finish.
+  ranking.check_consistent(List.filled_by(10_000, i => i % 100), (a, b) => lower_wins(a, b))
 }
 
 fn check_ties(scores: [Int], tie_size: Divisor) {

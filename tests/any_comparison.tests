@@ -50,6 +50,20 @@ test "a comparison that sometimes answers at random is refused, or gets an answe
   expect 0 < refused < 500
 }
 
+test "`check_consistent` passes or refuses a comparison that sometimes answers at random" {
+  size = each(1, 2, 3, 8)
+  var rng = random.new(1), refused = 0
+  for _ in 0..500 {
+    scores = List.filled_by(size, _ => rng.below(5))
+    ranking.check_consistent(scores, (a, b) => mostly_right(a, b, size, edit rng)) catch refusal {
+      expect refusal.first < size and refusal.second < size
+      refused += 1
+    }
+  }
+
+  expect 0 < refused < 500
+}
+
 // The newcomer, which is -1, does as the table says against the score at each index, and they do
 // as it says against the newcomer. The two needn't agree.
 fn by_table(a: Int, b: Int, outcomes: [(Comparison, Comparison)]) -> Comparison {

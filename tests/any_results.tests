@@ -77,7 +77,17 @@ fn Season.expect_fair_newcomers_or_a_true_refusal(self, count: Size) {
   }
 }
 
+fn Season.expect_an_exact_check(self) {
+  ranking.check_consistent(@entries(), (a, b) => @compare(a, b), it => @groups[it]) catch refusal {
+    expect @each_group().any(rivals => @is_to_blame(rivals, refusal))
+    return
+  }
+
+  expect not @each_group().any(rivals => @is_muddled(rivals))
+}
+
 fn Season.expect_as_the_model_says(self) {
+  @expect_an_exact_check()
   @expect_fair_ranks_or_a_true_refusal()
   for count in 1..=2 { @expect_fair_newcomers_or_a_true_refusal(count) }
 }

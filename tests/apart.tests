@@ -59,6 +59,7 @@ fn faster_in_heat(a: Runner, b: Runner) -> Comparison {
 }
 
 fn expect_groups_kept_apart(runners: [Runner], newcomers: [Runner]) {
+  expect ranking.check_consistent(runners, faster_in_heat, heat_of_finisher) succeeds
   expect ranking.standings(runners, faster_in_heat, heat_of_finisher)
     == List.filled_by(runners.size, i => model.standing_of(runners, i))
   expect ranking.newcomer_standings(runners, newcomers, faster_in_heat, heat_of_finisher)

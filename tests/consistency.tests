@@ -1,4 +1,5 @@
-// A group of up to 64 is refused exactly if its comparison is inconsistent.
+// A group of up to 64 is refused exactly if its comparison is inconsistent, and so is a group of
+// any size by `check_consistent`.
 
 import ranking { Comparison, InconsistentComparison, higher_wins, lower_wins }
 
@@ -38,6 +39,7 @@ fn expect_refused<Entry>(entries: [Entry], compare: fn(Entry, Entry) -> Comparis
   expect ranking.percentiles(entries, compare) fails InconsistentComparison { .. }
   expect ranking.tiers(entries, compare, 2, :promote) fails InconsistentComparison { .. }
   expect ranking.standings(entries, compare) fails InconsistentComparison { .. }
+  expect ranking.check_consistent(entries, compare) fails InconsistentComparison { .. }
 }
 
 test "a circle of wins is refused, in whatever order it's passed" {
@@ -51,6 +53,7 @@ fn league_that_a_wins(first: Team, second: Team) -> Comparison {
 test "wins that make no circle are ranked" {
   teams: List<Team> = [:c, :d, :a, :b]
   expect ranking.ranks(teams, league_that_a_wins, :competition) == [3, 4, 1, 2]
+  expect ranking.check_consistent(teams, league_that_a_wins) succeeds
 }
 
 test "a circle that runs through two groups is no contradiction" {
@@ -147,4 +150,34 @@ test "other groups don't count towards the 64" {
     :competition,
     score => score is some(1..=3),
   ) fails InconsistentComparison { first: 1001, second: 1002 }
+}
+
+test "`check_consistent` finds what the quick checks miss" {
+  refusal = InconsistentComparison { first: 1, second: 2 }
+  expect ranking.check_consistent(hidden_chain(65), near) fails refusal
+}
+
+test "`check_consistent` passes if there's nothing to rank" {
+  scores: List<Int?> = each([], [none, none])
+  expect ranking.check_consistent(scores, near) succeeds
+}
+
+fn counted(a: Int, b: Int, edit asked: Int) -> Comparison {
+  asked += 1
+  lower_wins(a, b)
+}
+
+test "apart from sorting, `check_consistent` asks about each pair once each way round" {
+  distinct = each(1, 20, 400)
+  scores = List.filled_by(400, i => i * 7919 % distinct)
+  var asked = 0
+  ranking.check_consistent(scores, (a, b) => counted(a, b, edit asked))
+  expect 400 * 400 <= asked <= 400 * 400 + 400 * 20
+}
+
+test "a small group's own pairs are tried once, however many newcomers join it" {
+  scores = List.filled_by(63, i => i)
+  var asked = 0
+  _ = ranking.newcomer_standings(scores, scores, (a, b) => counted(a, b, edit asked))
+  expect asked <= 4 * 63 * 63
 }
