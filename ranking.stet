@@ -12,7 +12,7 @@
 pub module
 
 part parts/comparison, parts/definitions, parts/lineup, parts/pairs, parts/standing, parts/tier
-part proofs/counting, proofs/lineup, proofs/newcomer, proofs/percentile, proofs/tier
+part proofs/counting, proofs/lineup, proofs/newcomer, proofs/pairs, proofs/percentile, proofs/tier
 
 // Returns each entry's rank.
 pub fn ranks<Entry, Group: Key + Copy>(
@@ -84,6 +84,10 @@ pub fn standings<Entry, Group: Key + Copy>(
     }
 
     lineup = line_up(entries, members, compare)
+    proof if orders_each_group(entries, compare, group) {
+      same_members_have_one_order(entries, members, lineup.order, compare)
+    }
+
     if is_small_group(members.size) { lineup.check_every_pair(entries, compare) }
     lineup.write_standings(edit found)
     prove every index in 0..entries.size {

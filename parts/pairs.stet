@@ -9,9 +9,16 @@ fn is_small_group(size: Int) -> Bool { size <= 64 }
 // `line_up` has already tried each entry with itself.
 fn Lineup.check_every_pair<Entry>(self, entries: [Entry], compare: fn(Entry, Entry) -> Comparison)
     fails InconsistentComparison {
+  spec has_one_order = have_one_order(entries, @order, compare) and @is_sound(entries, compare)
+
+  proved require @is_in_range(entries.size)
+
+  claim if has_one_order { succeeds }
+
   for tie in 0..@bounds.size - 1 {
     start = @bounds[tie]
     for at in start..@bounds[tie + 1] {
+      proof if has_one_order { entry_holds_its_place(entries, self, tie, at, compare) }
       check_place(entries, @order[..at], entries[@order[at]], @order[at], start, at, compare)
     }
   }
@@ -28,6 +35,12 @@ fn check_place<Entry>(
   end: Int,
   compare: fn(Entry, Entry) -> Comparison,
 ) fails InconsistentComparison {
+  proved require are_indexes(order, entries.size)
+
+  claim if 0 <= start <= end <= order.size {
+    succeeds == holds_place(entries, order, entry, start, end, compare)
+  }
+
   for at, other in order {
     expected: (Comparison, Comparison) = if at < start {
       (:better, :worse)
