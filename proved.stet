@@ -270,7 +270,7 @@ spec fn has_no_ties(entries: [Entry], rivals: [Int]) -> Bool {
 }
 
 // `group` is only asked about rankable entries, so it may rely on their having a score. Even an
-// inconsistent comparison causes no panic. These two also get the generic functions' own claims
+// inconsistent comparison causes no panic. These three also get the generic functions' own claims
 // proved for these entries.
 pub fn standings(entries: [Entry]) -> List<Standing?> {
   claim before group(entry) { compare(entry, entry) != :incomparable }
@@ -284,6 +284,13 @@ pub fn newcomer_standings(entries: [Entry], newcomers: [Entry]) -> List<Standing
   claim never panics
 
   ranking.newcomer_standings(entries, newcomers, compare, group)
+}
+
+pub fn check_consistent(entries: [Entry]) {
+  claim before group(entry) { compare(entry, entry) != :incomparable }
+  claim never panics
+
+  ranking.check_consistent(entries, compare, group)
 }
 
 // Each newcomer's rank is the one that the definitions give it, once it's the last of the entries.

@@ -200,9 +200,25 @@ pub fn check_consistent<Entry, Group: Key + Copy>(
   compare: fn(Entry, Entry) -> Comparison,
   group: fn(Entry) -> Group = one_group,
 ) fails InconsistentComparison {
+  claim succeeds == orders_each_group(entries, compare, group)
+  claim if fails InconsistentComparison { first, second } {
+    are_to_blame(entries, first, second, compare, group)
+  }
+
   groups = members_by_group(entries, compare, group)
-  for _, members in groups {
-    line_up(entries, members, compare).check_every_pair(entries, compare)
+  for key, members in groups {
+    invariant every done, _ in groups {
+      _rest.has(done) or have_one_order(entries, members_of(entries, done, compare, group), compare)
+    }
+
+    proof members_are_listed(entries, key, compare, group)
+    proof if orders_each_group(entries, compare, group) {
+      group_has_one_order(entries, key, compare, group)
+    }
+
+    lineup = line_up(entries, members, compare)
+    proof same_members_have_one_order(entries, members, lineup.order, compare)
+    lineup.check_every_pair(entries, compare)
   }
 }
 

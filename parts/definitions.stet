@@ -224,6 +224,28 @@ pub spec fn are_rivals<Entry: Exact, Group: Key>(
     and is_member(entries, j, group(entries[i]), compare, group)
 }
 
+// These are rankable entries of one group, which the comparison doesn't put in one order.
+pub spec fn are_to_blame<Entry: Exact, Group: Key>(
+  entries: [Entry],
+  i: Int,
+  j: Int,
+  compare: fn(Entry, Entry) -> Comparison,
+  group: fn(Entry) -> Group,
+) -> Bool {
+  are_rivals(entries, i, j, compare, group) and not orders_its_group(entries, i, compare, group)
+}
+
+// The entry at this index is rankable, and the comparison puts its group in one order.
+pub spec fn orders_its_group<Entry: Exact, Group: Key>(
+  entries: [Entry],
+  index: Int,
+  compare: fn(Entry, Entry) -> Comparison,
+  group: fn(Entry) -> Group,
+) -> Bool {
+  between(entries, index, index, compare) != :incomparable
+    and have_one_order(entries, members_of(entries, group(entries[index]), compare, group), compare)
+}
+
 // If two entries are rivals, their standings agree with how they compare.
 pub spec fn are_placed_right<Entry: Exact, Group: Key>(
   standings: [Standing?],

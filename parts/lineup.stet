@@ -24,6 +24,11 @@ fn line_up<Entry>(
     succeeds and result.is_of(entries, members, compare)
   }
 
+  claim if succeeds { tie_with_themselves(entries, result.order, compare) }
+  claim if fails InconsistentComparison { first, second } {
+    members.has(first) and members.has(second)
+  }
+
   var order = copy members
   prove every index in order { 0 <= index < entries.size }
   order.sort_with((i, j) => compare(entries[i], entries[j]) == :better)
@@ -53,10 +58,14 @@ fn find_ties<Entry>(
     succeeds
   }
 
+  claim if succeeds { tie_with_themselves(entries, order, compare) }
+  claim if fails InconsistentComparison { first, second } { order.has(first) and order.has(second) }
+
   var bounds: List<Int> = [0], start = 0
   for at, index in order {
     invariant are_bounds(bounds, start)
     invariant are_ties(entries, order, bounds, compare)
+    invariant tie_with_themselves(entries, order[..at], compare)
     invariant 0 <= start < max(at, 1)
     invariant every done in start..at {
       between(entries, order[start], order[done], compare) == :tied

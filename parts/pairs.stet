@@ -14,13 +14,29 @@ fn Lineup.check_every_pair<Entry>(self, entries: [Entry], compare: fn(Entry, Ent
   proved require @is_in_range(entries.size)
 
   claim if has_one_order { succeeds }
+  claim if succeeds and tie_with_themselves(entries, @order, compare) {
+    have_one_order(entries, @order, compare)
+  }
+
+  claim if fails InconsistentComparison { first, second } {
+    @order.has(first) and @order.has(second)
+  }
 
   for tie in 0..@bounds.size - 1 {
+    invariant @agrees_up_to(@bounds[tie], entries, compare)
+
     start = @bounds[tie]
     for at in start..@bounds[tie + 1] {
+      invariant @agrees_up_to(at, entries, compare)
+
       proof if has_one_order { entry_holds_its_place(entries, self, tie, at, compare) }
       check_place(entries, @order[..at], entries[@order[at]], @order[at], start, at, compare)
+      proof one_more_agrees(entries, self, tie, at, compare)
     }
+  }
+
+  proof if tie_with_themselves(entries, @order, compare) {
+    pairs_give_one_order(entries, self, compare)
   }
 }
 
@@ -40,6 +56,8 @@ fn check_place<Entry>(
   claim if 0 <= start <= end <= order.size {
     succeeds == holds_place(entries, order, entry, start, end, compare)
   }
+
+  claim if fails InconsistentComparison { first, second } { order.has(first) and second == index }
 
   for at, other in order {
     expected: (Comparison, Comparison) = if at < start {

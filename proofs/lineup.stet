@@ -358,6 +358,6 @@ proof fn same_members_have_one_order<Entry: Exact>(
   order: [Int],
   compare: fn(Entry, Entry) -> Comparison,
 ) {
-  require have_one_order(entries, members, compare), is_permutation(order, members)
-  claim have_one_order(entries, order, compare)
+  require is_permutation(order, members)
+  claim have_one_order(entries, order, compare) == have_one_order(entries, members, compare)
 }

@@ -32,3 +32,79 @@ proof fn entry_holds_its_place<Entry: Exact>(
 
   tie_divides(entries, order, lineup, tie, at, compare)
 }
+
+spec fn tie_with_themselves<Entry: Exact>(
+  entries: [Entry],
+  members: [Int],
+  compare: fn(Entry, Entry) -> Comparison,
+) -> Bool {
+  every index in members { between(entries, index, index, compare) == :tied }
+}
+
+// The first position is in an earlier tie than the second.
+spec fn Lineup.puts_ahead(self, first: Int, second: Int) -> Bool {
+  any bound in @bounds { first < bound <= second }
+}
+
+// What the lineup says of the entries at two positions.
+spec fn Lineup.outcome(self, first: Int, second: Int) -> Comparison {
+  if @puts_ahead(first, second) {
+    :better
+  } else if @puts_ahead(second, first) {
+    :worse
+  } else {
+    :tied
+  }
+}
+
+// The comparison says what the lineup does of any two of the first `count` positions.
+spec fn Lineup.agrees_up_to<Entry: Exact>(
+  self,
+  count: Int,
+  entries: [Entry],
+  compare: fn(Entry, Entry) -> Comparison,
+) -> Bool {
+  count <= @order.size and every late in 0..count {
+    every early in 0..late {
+      between(entries, @order[early], @order[late], compare) == @outcome(early, late)
+        and between(entries, @order[late], @order[early], compare) == @outcome(late, early)
+    }
+  }
+}
+
+proof fn one_more_agrees<Entry: Exact>(
+  entries: [Entry],
+  lineup: Lineup,
+  tie: Int,
+  at: Int,
+  compare: fn(Entry, Entry) -> Comparison,
+) {
+  spec order = lineup.order
+
+  require lineup.is_in_range(entries.size), lineup.agrees_up_to(at, entries, compare)
+  require 0 <= tie < lineup.bounds.size - 1, lineup.bounds[tie] <= at < lineup.bounds[tie + 1]
+  require holds_place(entries, order[..at], entries[order[at]], lineup.bounds[tie], at, compare)
+
+  claim lineup.agrees_up_to(at + 1, entries, compare)
+
+  prove every early in 0..at { lineup.puts_ahead(early, at) == (early < lineup.bounds[tie]) }
+}
+
+proof fn pairs_give_one_order<Entry: Exact>(
+  entries: [Entry],
+  lineup: Lineup,
+  compare: fn(Entry, Entry) -> Comparison,
+) {
+  spec order = lineup.order
+
+  require tie_with_themselves(entries, order, compare),
+    lineup.agrees_up_to(order.size, entries, compare)
+
+  claim have_one_order(entries, order, compare)
+
+  prove every i in 0..order.size {
+    every j in 0..order.size {
+      between(entries, order[i], order[j], compare) == lineup.outcome(i, j)
+    }
+  }
+}
