@@ -34,7 +34,33 @@ pub fn ranks(entries: [Entry], convention: Convention) -> List<Rank?> {
     }
   }
 
+  // Whatever the comparison, any ranks in a small group agree with it.
+  claim if succeeds {
+    every i in 0..entries.size {
+      every j in 0..entries.size {
+        if ranking.are_rivals(entries, i, j, compare, group)
+            and members(entries, entries[i].group).size <= 64 {
+          result[i] is some(a) and result[j] is some(b) and match compare(entries[i], entries[j]) {
+            :better => a < b
+            :worse => a > b
+            :tied => convention == :ordinal or a == b
+            :incomparable => false
+          }
+        }
+      }
+    }
+  }
+
+  claim if muddles_a_small_group(entries) { fails }
+
   ranking.ranks(entries, compare, convention, group)
+}
+
+spec fn muddles_a_small_group(entries: [Entry]) -> Bool {
+  any index in 0..entries.size {
+    ranking.is_among_at_most(64, entries, index, compare, group)
+      and not ranking.orders_its_group(entries, index, compare, group)
+  }
 }
 
 spec fn members(entries: [Entry], key: Int) -> [Int] {
@@ -95,6 +121,7 @@ spec fn tied_after(entries: [Entry], rivals: [Int], index: Int) -> Int {
 
 pub fn percentiles(entries: [Entry], rule: PercentileRule) -> List<F64?> {
   claim never panics
+  claim if muddles_a_small_group(entries) { fails }
   claim if succeeds { ranking.marks_unrankable(result, entries, compare) }
 
   // Rounding never parts equal entries, or brings different ones together.
@@ -139,6 +166,7 @@ pub fn percentiles(entries: [Entry], rule: PercentileRule) -> List<F64?> {
 
 pub fn tiers(entries: [Entry], count: TierCount, ties: TieRule) -> List<Int?> {
   claim never panics
+  claim if muddles_a_small_group(entries) { fails }
   claim if succeeds { ranking.marks_unrankable(result, entries, compare) }
   claim if ranking.orders_each_group(entries, compare, group) {
     succeeds and every i in 0..entries.size {

@@ -64,6 +64,30 @@ pub fn standings<Entry, Group: Key + Copy>(
     }
   }
 
+  // A small group is only ranked if it's consistent, and then it's ranked right, even if a large
+  // one hides a contradiction.
+  claim if succeeds {
+    every index in 0..entries.size {
+      if is_among_at_most(64, entries, index, compare, group) {
+        orders_its_group(entries, index, compare, group)
+      }
+    }
+  }
+
+  claim if succeeds {
+    every i in 0..entries.size {
+      every j in 0..entries.size {
+        if orders_its_group(entries, i, compare, group) {
+          are_placed_right(result, entries, i, j, compare, group)
+        }
+      }
+    }
+  }
+
+  claim if fails InconsistentComparison { first, second } {
+    are_to_blame(entries, first, second, compare, group)
+  }
+
   groups = members_by_group(entries, compare, group)
   var found = List<Standing?>.filled(entries.size, none)
   for key, members in groups {
@@ -72,37 +96,40 @@ pub fn standings<Entry, Group: Key + Copy>(
       (found[index] is none) == (compare(entry, entry) == :incomparable or _rest.has(group(entry)))
     }
 
-    invariant if orders_each_group(entries, compare, group) {
-      every index in 0..entries.size { stands_right(found, entries, index, compare, group) }
+    invariant every index in 0..entries.size {
+      if orders_its_group(entries, index, compare, group) {
+        stands_right(found, entries, index, compare, group)
+      } else {
+        found[index] is none or not is_among_at_most(64, entries, index, compare, group)
+      }
     }
 
     proof members_are_listed(entries, key, compare, group)
-    prove if orders_each_group(entries, compare, group) {
-      have_one_order(entries, members, compare)
-    } by {
+    proof if orders_each_group(entries, compare, group) {
       group_has_one_order(entries, key, compare, group)
     }
 
     lineup = line_up(entries, members, compare)
-    proof if orders_each_group(entries, compare, group) {
-      same_members_have_one_order(entries, members, lineup.order, compare)
-    }
-
+    proof same_members_have_one_order(entries, members, lineup.order, compare)
     if is_small_group(members.size) { lineup.check_every_pair(entries, compare) }
     lineup.write_standings(edit found)
     prove every index in 0..entries.size {
       lineup.order.has(index) == is_member(entries, index, key, compare, group)
     }
 
-    proof if orders_each_group(entries, compare, group) {
+    proof if have_one_order(entries, members, compare) {
       written_standings_count(entries, members, lineup, found, compare)
     }
   }
 
-  proof if orders_each_group(entries, compare, group) {
-    prove every i in 0..entries.size {
-      every j in 0..entries.size { are_placed_right(found, entries, i, j, compare, group) }
-    } by {
+  prove every i in 0..entries.size {
+    every j in 0..entries.size {
+      if orders_its_group(entries, i, compare, group) {
+        are_placed_right(found, entries, i, j, compare, group)
+      }
+    }
+  } by {
+    if orders_its_group(entries, i, compare, group) and are_rivals(entries, i, j, compare, group) {
       places_respect_the_comparison(found, entries, i, j, compare, group)
     }
   }

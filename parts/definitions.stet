@@ -246,6 +246,18 @@ pub spec fn orders_its_group<Entry: Exact, Group: Key>(
     and have_one_order(entries, members_of(entries, group(entries[index]), compare, group), compare)
 }
 
+// The entry at this index is rankable, and its group has at most `size` rankable entries.
+pub spec fn is_among_at_most<Entry: Exact, Group: Key>(
+  size: Int,
+  entries: [Entry],
+  index: Int,
+  compare: fn(Entry, Entry) -> Comparison,
+  group: fn(Entry) -> Group,
+) -> Bool {
+  between(entries, index, index, compare) != :incomparable
+    and members_of(entries, group(entries[index]), compare, group).size <= size
+}
+
 // If two entries are rivals, their standings agree with how they compare.
 pub spec fn are_placed_right<Entry: Exact, Group: Key>(
   standings: [Standing?],

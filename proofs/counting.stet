@@ -208,7 +208,8 @@ proof fn places_respect_the_comparison<Entry: Exact, Group: Key>(
   compare: fn(Entry, Entry) -> Comparison,
   group: fn(Entry) -> Group,
 ) {
-  require orders_each_group(entries, compare, group), marks_unrankable(standings, entries, compare)
+  require orders_its_group(entries, i, compare, group),
+    marks_unrankable(standings, entries, compare)
   require stands_right(standings, entries, i, compare, group),
     stands_right(standings, entries, j, compare, group)
   claim are_placed_right(standings, entries, i, j, compare, group)
