@@ -329,6 +329,10 @@ pub fn newcomer_ranks(entries: [Entry], newcomers: [Entry], convention: Conventi
 
   claim never panics
   claim if succeeds { ranking.marks_unrankable(result, newcomers, compare) }
+  claim if succeeds {
+    every newcomer in newcomers { ranking.fits_in_if_small(entries, newcomer, compare, group) }
+  }
+
   claim if can_be_placed {
     succeeds and every index, newcomer in newcomers {
       joined = entries + [newcomer]

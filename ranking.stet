@@ -165,6 +165,10 @@ pub fn newcomer_standings<Entry, Group: Key + Copy>(
     }
   }
 
+  claim if succeeds {
+    every newcomer in newcomers { fits_in_if_small(entries, newcomer, compare, group) }
+  }
+
   groups = members_by_group(entries, compare, group)
   var lineups = Map<Group, Lineup>(), found = List<Standing?>()
   for index, newcomer in newcomers {
@@ -182,6 +186,11 @@ pub fn newcomer_standings<Entry, Group: Key + Copy>(
       }
     }
 
+    invariant every done in 0..index { fits_in_if_small(entries, newcomers[done], compare, group) }
+    invariant every key, lineup in lineups {
+      lineup.is_checked_if_small(entries, members_of(entries, key, compare, group), compare)
+    }
+
     if not is_rankable(newcomer, compare) {
       found.push(none)
       continue
@@ -192,8 +201,10 @@ pub fn newcomer_standings<Entry, Group: Key + Copy>(
     prove groups.has(key) or members_of(entries, key, compare, group).size == 0
     proof if can_be_placed { newcomer_joins(entries, newcomer, compare, group) }
     lineup = lineups.get_or_insert_by(key, () => {
-      rivals = line_up(entries, groups.get(key) else [], compare)
-      if is_small_group(rivals.order.size + 1) { rivals.check_every_pair(entries, compare) }
+      members: [Int] = groups.get(key) else []
+      rivals = line_up(entries, members, compare)
+      proof same_members_have_one_order(entries, members, rivals.order, compare)
+      if is_small_group(members.size + 1) { rivals.check_every_pair(entries, compare) }
       rivals
     })
 
@@ -212,6 +223,10 @@ pub fn newcomer_standings<Entry, Group: Key + Copy>(
         entries.size,
         compare,
       )
+    }
+
+    proof if lineup.order.size < 64 {
+      placed_newcomer_fits_in(entries, lineup, newcomer, compare, group)
     }
 
     found.push(standing)

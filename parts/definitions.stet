@@ -293,6 +293,17 @@ pub spec fn fits_in<Entry: Exact, Group: Key>(
   }
 }
 
+// The newcomer fits in, unless its group would have more than 64 rankable entries with it.
+pub spec fn fits_in_if_small<Entry: Exact, Group: Key>(
+  entries: [Entry],
+  newcomer: Entry,
+  compare: fn(Entry, Entry) -> Comparison,
+  group: fn(Entry) -> Group,
+) -> Bool {
+  fits_in(entries, newcomer, compare, group)
+    or members_of(entries, group(newcomer), compare, group).size + 1 > 64
+}
+
 // If the newcomer has a standing, it counts its group's members, and comes after all of them.
 pub spec fn would_stand<Entry: Exact, Group: Key>(
   standing: Standing?,

@@ -147,6 +147,10 @@ fn Lineup.standing_of_newcomer<Entry>(
       and result.tied_later == 0
   }
 
+  claim if succeeds and @order.size < 64 and @agrees_up_to(@order.size, entries, compare) {
+    fits_among(entries, @order, newcomer, compare)
+  }
+
   check_ties_with_itself(newcomer, index, compare)
 
   starts = @bounds[..@bounds.size - 1]
@@ -176,6 +180,9 @@ fn Lineup.standing_of_newcomer<Entry>(
 
   if is_small_group(@order.size + 1) {
     check_place(entries, @order, newcomer, index, start, end, compare)
+    proof if @agrees_up_to(@order.size, entries, compare) {
+      place_fits(entries, self, newcomer, tie, end, compare)
+    }
   }
 
   Standing {

@@ -14,6 +14,7 @@ fn Lineup.check_every_pair<Entry>(self, entries: [Entry], compare: fn(Entry, Ent
   proved require @is_in_range(entries.size)
 
   claim if has_one_order { succeeds }
+  claim if succeeds { @agrees_up_to(@order.size, entries, compare) }
   claim if succeeds and tie_with_themselves(entries, @order, compare) {
     have_one_order(entries, @order, compare)
   }

@@ -79,11 +79,12 @@ proof fn newcomer_joins<Entry: Exact, Group: Key>(
   spec joined = entries + [newcomer]
   spec members = members_of(entries, group(newcomer), compare, group)
 
-  require compare(newcomer, newcomer) != :incomparable, fits_in(entries, newcomer, compare, group)
+  require compare(newcomer, newcomer) != :incomparable
 
   claim members_of(joined, group(newcomer), compare, group) == members + [entries.size]
-  claim have_one_order(joined, members + [entries.size], compare)
-  claim have_one_order(entries, members, compare)
+  claim fits_in(entries, newcomer, compare, group)
+    == have_one_order(joined, members + [entries.size], compare)
+  claim if fits_in(entries, newcomer, compare, group) { have_one_order(entries, members, compare) }
 
   prove range_list(0, joined.size) == range_list(0, entries.size) + [entries.size]
   prove range_list(0, entries.size)
