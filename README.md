@@ -44,9 +44,12 @@ Every call takes the optional `group`. To show several numbers for each entry, c
 ## The choices
 **The comparison** says whether its first entry is `:better`, `:tied`, `:worse` or `:incomparable`. `lower_wins` and `higher_wins` do that for any score with an order, including a tuple such as `(points, goals)`. An entry that's incomparable with itself, as one with a missing score or a NaN is, gets none and isn't counted.
 
-The comparison has to be *consistent*: it puts the rankable entries of each group in one order, with ties. It's never asked about entries of two groups, so one event can have times and another distances. "Within a second is a tie" isn't consistent, so round the scores instead. Nor is "whoever won their match", since three teams can beat each other in a circle.
+The comparison has to be *consistent*: it puts the rankable entries of each group in one order, with ties, that agrees with what it says of every pair, both ways round, and of each entry with itself. It's never asked about entries of two groups, so one event can have times and another distances. "Within a second is a tie" isn't consistent, so round the scores instead. Nor is "whoever won their match", since three teams can beat each other in a circle.
 
-Don't count on being told. A call checks each entry and newcomer against a few of its neighbors, and fails with `InconsistentComparison` if they contradict its place. It doesn't try every pair, and if it misses a contradiction, equal entries can get different ranks, and a better one can rank behind a worse one. A circle of three is ranked 1, 2, 3. If "within one" is a tie, `[1, 2, 3]` is refused, but `[2, 1, 3]` all come first.
+**An inconsistent comparison** fails the whole call with `InconsistentComparison`, if it's noticed. Its two indexes, which may be the same, name rankable entries of one inconsistent group. Newcomers are numbered on from the last entry.
+- **In a group of up to 64 rankable entries, it's always noticed,** since every pair is tried. Unrankable entries and other groups don't count towards the 64. A newcomer counts itself, but no other newcomer.
+- **In a larger group, it can be missed.** Each entry and newcomer is only checked against a few of its neighbors, so equal entries can get different ranks, a better one can rank behind a worse one, and a newcomer can be refused or placed elsewhere once it's added. Among 65, a circle of three can be ranked 1, 2, 3, and if "within one" is a tie, 2, 1 and 3 can all come first.
+- **To be sure at any size,** call `ranking.check_consistent(runners, faster)`, with the `group` that you rank by. It returns nothing, and fails exactly if some group is inconsistent. To check a newcomer, add it to the entries.
 
 **A rank** is an exact decimal that prints as 2 or 2.5. Ordinal ranks break a tie by the order of your list.
 
@@ -63,7 +66,12 @@ Don't count on being told. A call checks each entry and newcomer against a few o
 
 **A newcomer** gets the answer that it would have if it alone were added after the last entry.
 
+## What it costs
 A call sorts once, and then each newcomer takes a binary search. Ranking a million entries takes about half a second.
+
+Trying every pair of n entries takes n × (n − 1) more comparisons, which is 4,032 for a group of 64. With Int scores, that about doubles the time to rank such a group. A newcomer to a small group takes two more comparisons for each entry there.
+
+`check_consistent` pays that for every group. With Int scores, one group of 10,000 takes about 0.1 s, and one of 100,000 about 14 s. Its memory only grows in step with the number of entries.
 
 ## What's proved
 These hold for any grouping, and any comparison that's consistent within each group. proved.stet checks them with entries that carry their own table of results, which can stand for any comparison.
@@ -77,18 +85,27 @@ These hold for any grouping, and any comparison that's consistent within each gr
 - Each entry gets the tier that its tie rule picks, as in the table above.
 - Under `:split`, or in a group without ties, the tiers that `tiers` returns differ in size by at most one, and the best ones are the larger.
 - A newcomer is told the rank that `ranks` gives it once it's added, and its standing counts exactly the better, equal and worse entries of its group. That needs each newcomer's group to stay consistent with it added. Groups that no newcomer joins needn't be consistent.
-- Given a valid tier count, none of those six calls panics, even if the comparison is inconsistent.
-- `standings` and `newcomer_standings`, which the other calls go through, only ask `group` about rankable entries.
+- Given a valid tier count, none of those six calls panics, and nor does `check_consistent`, even if the comparison is inconsistent.
+- `standings` and `newcomer_standings`, which the other four go through, only ask `group` about rankable entries. The same goes for `check_consistent`.
 - `lower_wins` and `higher_wins` are consistent on Ints and F64s, including missing ones and NaNs, and point the way that their names say. A missing score or a NaN is unrankable, and no other is.
+
+These hold whether or not the comparison is consistent:
+- `ranks`, `percentiles`, `tiers` and `standings` fail if a group of up to 64 is inconsistent.
+- If `ranks` answers, then in each group of up to 64, a better entry ranks ahead of a worse one, and equal entries get equal ranks, except under ordinal. That's so even if a larger group hides a contradiction.
+- `newcomer_ranks` and `newcomer_standings` fail if a newcomer's group, with it alone added, has up to 64 and is inconsistent.
+- `check_consistent` passes exactly if every group is consistent, so all of the first list then holds of those entries.
+- When `standings` or `check_consistent` fails, it names rankable entries of one inconsistent group.
 
 The proofs stop in these places:
 - They take it that your comparison and `group` give the same answer each time, have no effects, and don't panic themselves. So the package's indexes are still checked at run time.
-- If a group that's looked at is inconsistent and the call isn't refused, all that's proved of the answers is that exactly the unrankable entries get none.
+- If a group of more than 64 is inconsistent and the call isn't refused, all that's proved of that group's answers is that exactly the unrankable entries get none. The same goes for all of that call's percentiles, tiers and newcomers.
 
 ## What's only tested
-- The refusal of inconsistent comparisons, and that one such group fails the whole call.
-- That near misses, as in "within one is a tie", are either refused or ranked without parting equal scores or putting a better one behind. That's tried on every list of up to seven scores from 0 to 4, with competition ranks. Ordinal ranks and `:split` go by the order of your list, so inside such a tie they can put a better score behind.
-- That under an inconsistent comparison, a newcomer isn't told one standing and then given another once it's added. That's tried on every list of up to five near misses, and on every comparison of a newcomer with two entries. In the middle of a tie, or further off, a contradiction can still be missed, and then the newcomer may be refused or placed elsewhere once it's added.
+- What the quick checks refuse in a group of more than 64. Each check has a case that it alone catches.
+- That a refusal of newcomers names rankable entries or newcomers of one inconsistent group.
+- How many comparisons it takes to try every pair.
+- That in a large group, near misses, as in "within one is a tie", are either refused or ranked without parting equal scores or putting a better one behind. That's only tried on every list of up to five scores from 0 to 4, followed by 65 that are far apart, with competition ranks. Ordinal ranks and `:split` can put a better score behind inside such a tie.
+- That in a large group, a newcomer is refused if it makes a chain of near misses out of distinct scores. That's tried with up to four such scores. A repeated score can hide the chain.
 - That a comparison which answers at random causes no panic.
 - That the comparison is never asked about entries of two groups.
 - That any other whole percentile, such as 7, has no rounding error.
