@@ -65,7 +65,6 @@ fn find_ties<Entry>(
   for at, index in order {
     invariant are_bounds(bounds, start)
     invariant are_ties(entries, order, bounds, compare)
-    invariant tie_with_themselves(entries, order[..at], compare)
     invariant 0 <= start < max(at, 1)
     invariant every done in start..at {
       between(entries, order[start], order[done], compare) == :tied
@@ -180,9 +179,6 @@ fn Lineup.standing_of_newcomer<Entry>(
 
   if is_small_group(@order.size + 1) {
     check_place(entries, @order, newcomer, index, start, end, compare)
-    proof if @agrees_up_to(@order.size, entries, compare) {
-      place_fits(entries, self, newcomer, tie, end, compare)
-    }
   }
 
   Standing {

@@ -24,20 +24,13 @@ fn Lineup.check_every_pair<Entry>(self, entries: [Entry], compare: fn(Entry, Ent
   }
 
   for tie in 0..@bounds.size - 1 {
-    invariant @agrees_up_to(@bounds[tie], entries, compare)
-
     start = @bounds[tie]
     for at in start..@bounds[tie + 1] {
       invariant @agrees_up_to(at, entries, compare)
 
       proof if has_one_order { entry_holds_its_place(entries, self, tie, at, compare) }
       check_place(entries, @order[..at], entries[@order[at]], @order[at], start, at, compare)
-      proof one_more_agrees(entries, self, tie, at, compare)
     }
-  }
-
-  proof if tie_with_themselves(entries, @order, compare) {
-    pairs_give_one_order(entries, self, compare)
   }
 }
 

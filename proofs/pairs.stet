@@ -72,43 +72,6 @@ spec fn Lineup.agrees_up_to<Entry: Exact>(
   }
 }
 
-proof fn one_more_agrees<Entry: Exact>(
-  entries: [Entry],
-  lineup: Lineup,
-  tie: Int,
-  at: Int,
-  compare: fn(Entry, Entry) -> Comparison,
-) {
-  spec order = lineup.order
-
-  require lineup.is_in_range(entries.size), lineup.agrees_up_to(at, entries, compare)
-  require 0 <= tie < lineup.bounds.size - 1, lineup.bounds[tie] <= at < lineup.bounds[tie + 1]
-  require holds_place(entries, order[..at], entries[order[at]], lineup.bounds[tie], at, compare)
-
-  claim lineup.agrees_up_to(at + 1, entries, compare)
-
-  prove every early in 0..at { lineup.puts_ahead(early, at) == (early < lineup.bounds[tie]) }
-}
-
-proof fn pairs_give_one_order<Entry: Exact>(
-  entries: [Entry],
-  lineup: Lineup,
-  compare: fn(Entry, Entry) -> Comparison,
-) {
-  spec order = lineup.order
-
-  require tie_with_themselves(entries, order, compare),
-    lineup.agrees_up_to(order.size, entries, compare)
-
-  claim have_one_order(entries, order, compare)
-
-  prove every i in 0..order.size {
-    every j in 0..order.size {
-      between(entries, order[i], order[j], compare) == lineup.outcome(i, j)
-    }
-  }
-}
-
 // If these members and a newcomer make a small group, every pair of them agrees with the lineup.
 spec fn Lineup.is_checked_if_small<Entry: Exact>(
   self,
@@ -145,27 +108,6 @@ spec fn fits_among<Entry: Exact>(
     }
 }
 
-// A newcomer fits if it holds a place in one tie, or between two.
-proof fn place_fits<Entry: Exact>(
-  entries: [Entry],
-  lineup: Lineup,
-  newcomer: Entry,
-  tie: Int,
-  end: Int,
-  compare: fn(Entry, Entry) -> Comparison,
-) {
-  spec order = lineup.order
-  spec bounds = lineup.bounds
-
-  require lineup.is_in_range(entries.size), lineup.agrees_up_to(order.size, entries, compare)
-  require 0 <= tie < bounds.size,
-    end == bounds[tie] or (tie + 1 < bounds.size and end == bounds[tie + 1])
-  require compare(newcomer, newcomer) == :tied,
-    holds_place(entries, order, newcomer, bounds[tie], end, compare)
-
-  claim fits_among(entries, order, newcomer, compare)
-}
-
 proof fn placed_newcomer_fits_in<Entry: Exact, Group: Key>(
   entries: [Entry],
   lineup: Lineup,
@@ -180,7 +122,6 @@ proof fn placed_newcomer_fits_in<Entry: Exact, Group: Key>(
 
   claim fits_in(entries, newcomer, compare, group)
 
-  permutation_has_same_items(lineup.order, members)
   newcomer_keeps_one_order(entries, members, newcomer, compare)
   newcomer_joins(entries, newcomer, compare, group)
 }
