@@ -20,9 +20,17 @@ These hold for any comparison that gives the same answer each time.
 10. If `check_consistent` passes, the same is true of groups of any size.
 11. A refusal names rankable entries of one inconsistent group.
 
+These hold for any comparison that's consistent within each group, and good prize lists.
+
+12. In each group, what's paid and what's unpaid add up to exactly its list's total, and none of those amounts is negative.
+13. Among a group's eligible entries, a better one is never paid less than a worse one. Equal ones are paid the same under `:equal`, and within one unit under `:spread`.
+14. A newcomer is told the amount that it would really get.
+
 ## Other rules
 - A group key of none is a group like any other.
 - With more tiers than entries, the entries fill the best tiers and the rest stay empty.
 - A newcomer whose group has no entries is first in it.
 - An inconsistent comparison that's noticed fails the whole call, even if only one group shows it. For newcomers, only the groups that they join are looked at.
 - If a newcomer's group is inconsistent and has more than 64 rankable entries with it added, the newcomer may be refused though `ranks` would take it, or the other way round.
+- A group's prize list is asked for once in a call, and is checked even if none of its entries or newcomers is eligible.
+- A newcomer is the last of its tie, so it never gets an odd unit, and is told the same under both rules.
