@@ -109,9 +109,7 @@ pub fn standings<Entry, Group: Key + Copy>(
       group_has_one_order(entries, key, compare, group)
     }
 
-    lineup = line_up(entries, members, compare)
-    proof same_members_have_one_order(entries, members, lineup.order, compare)
-    if is_small_group(members.size) { lineup.check_every_pair(entries, compare) }
+    lineup = checked_lineup(entries, members, members.size, compare)
     lineup.write_standings(edit found)
     prove every index in 0..entries.size {
       lineup.order.has(index) == is_member(entries, index, key, compare, group)
@@ -202,10 +200,7 @@ pub fn newcomer_standings<Entry, Group: Key + Copy>(
     proof if can_be_placed { newcomer_joins(entries, newcomer, compare, group) }
     lineup = lineups.get_or_insert_by(key, () => {
       members: [Int] = groups.get(key) else []
-      rivals = line_up(entries, members, compare)
-      proof same_members_have_one_order(entries, members, rivals.order, compare)
-      if is_small_group(members.size + 1) { rivals.check_every_pair(entries, compare) }
-      rivals
+      checked_lineup(entries, members, members.size + 1, compare)
     })
 
     proof if can_be_placed {

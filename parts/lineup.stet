@@ -9,6 +9,38 @@ type Lineup {
   bounds: List<Int>,
 }
 
+// Lines up a group, and tries every pair if it's small. `group_size` counts any newcomer too.
+fn checked_lineup<Entry>(
+  entries: [Entry],
+  members: [Int],
+  group_size: Int,
+  compare: fn(Entry, Entry) -> Comparison,
+) -> Lineup fails InconsistentComparison {
+  proved require are_indexes(members, entries.size)
+
+  claim if succeeds {
+    is_permutation(result.order, members) and result.is_in_range(entries.size)
+  }
+
+  claim if have_one_order(entries, members, compare) and are_members(entries, members, compare) {
+    succeeds and result.is_of(entries, members, compare)
+  }
+
+  claim if succeeds and group_size <= 64 {
+    have_one_order(entries, members, compare)
+      and result.agrees_up_to(result.order.size, entries, compare)
+  }
+
+  claim if fails InconsistentComparison { first, second } {
+    members.has(first) and members.has(second)
+  }
+
+  lineup = line_up(entries, members, compare)
+  proof same_members_have_one_order(entries, members, lineup.order, compare)
+  if is_small_group(group_size) { lineup.check_every_pair(entries, compare) }
+  lineup
+}
+
 fn line_up<Entry>(
   entries: [Entry],
   members: [Int],
