@@ -1,4 +1,4 @@
-// Ranks, percentiles and tiers for entries that may tie.
+// Ranks, percentiles, tiers and prizes for entries that may tie.
 //
 // Each ranking call returns a list with one answer for each entry, at that entry's index. The
 // answer for an unrankable entry is none, and that entry isn't counted in any other's. Entries
@@ -11,7 +11,8 @@
 
 pub module
 
-part parts/comparison, parts/definitions, parts/lineup, parts/pairs, parts/standing, parts/tier
+part parts/comparison, parts/definitions, parts/lineup, parts/pairs, parts/purse, parts/standing
+part parts/tier
 part proofs/counting, proofs/lineup, proofs/newcomer, proofs/pairs, proofs/percentile, proofs/tier
 
 // Returns each entry's rank.
@@ -230,6 +231,29 @@ pub fn newcomer_standings<Entry, Group: Key + Copy>(
   found
 }
 
+// Shares out each group's prize list, which has whole amounts, first place first. Those who tie
+// pool their places' prizes. An ineligible entry gets 0 and takes up no prize place. `prize_list`
+// is given a group's key, so without groups, write `_ => [100, 50]`.
+pub fn prizes<Entry, Group: Key + Copy>(
+  entries: [Entry],
+  compare: fn(Entry, Entry) -> Comparison,
+  prize_list: fn(Group) -> List<Int>,
+  odd_units: OddUnitRule,
+  group: fn(Entry) -> Group = one_group,
+  is_eligible: fn(Entry) -> Bool = everyone,
+) -> Payout<Group> fails InconsistentComparison | BadPrizeList {
+  groups = members_by_group(entries, compare, group)
+  var amounts = List<Int?>.filled(entries.size, none), unpaid = List<Unpaid<Group>>()
+  for key, members in groups {
+    lineup = checked_lineup(entries, members, members.size, compare)
+    purse = Purse.new(prize_list(key), entries, lineup.order, is_eligible)
+    left = purse.pay(lineup, odd_units, edit amounts)
+    unpaid.push(Unpaid { key, amount: left })
+  }
+
+  Payout { amounts, unpaid }
+}
+
 // Fails exactly if the comparison is inconsistent in some group, however large. It tries every pair
 // in each group, so its time grows with the square of a group's size.
 pub fn check_consistent<Entry, Group: Key + Copy>(
@@ -261,6 +285,9 @@ pub fn check_consistent<Entry, Group: Key + Copy>(
 
 // The default for `group`, under which all entries compete with each other.
 pub fn one_group<Entry>(_entry: Entry) -> Bool { true }
+
+// The default for `is_eligible`, under which any rankable entry can win a prize.
+pub fn everyone<Entry>(_entry: Entry) -> Bool { true }
 
 // Returns the indexes of each group's rankable entries, in rising order.
 fn members_by_group<Entry, Group: Key + Copy>(

@@ -1,0 +1,35 @@
+// Golfers for the tests of prizes. Lower scores win, and only professionals are eligible.
+
+import ranking { Comparison, lower_wins }
+
+pub data Golfer { score: Int?, class: Text, is_pro: Bool }
+
+pub fn pro(score: Int?, class: Str = "open") -> Golfer { Golfer { score, class, is_pro: true } }
+
+pub fn amateur(score: Int?, class: Str = "open") -> Golfer {
+  Golfer { score, class, is_pro: false }
+}
+
+pub fn pros(scores: [Int?]) -> List<Golfer> { scores.map(score => pro(score)) }
+
+pub fn lower(a: Golfer, b: Golfer) -> Comparison { lower_wins(a.score, b.score) }
+
+pub const club: List<Golfer> = [
+  pro(none, "veteran"),
+  pro(75, "junior"),
+  pro(61, "adult"),
+  pro(75, "junior"),
+  pro(58, "adult"),
+  amateur(60, "guest"),
+]
+
+pub fn class_prizes(class: Text) -> List<Int> {
+  match class {
+    "adult" => [500, 300, 100]
+    "junior" => [51]
+    "guest" => [40]
+    "youth" => [30, 10]
+    "veteran" => [10, 20]
+    else => panic("there's no such class")
+  }
+}

@@ -1,0 +1,84 @@
+import ranking { BadPrizeList, OddUnitRule, Unpaid }
+import ./golf { Golfer, amateur, class_prizes, club, lower, pro, pros }
+
+// Returns the amounts, and what each group leaves unpaid.
+fn share_out(golfers: [Golfer], list: [Int], odd_units: OddUnitRule) -> (List<Int?>, List<Int>) {
+  payout = ranking.prizes(golfers, lower, _ => list, odd_units, is_eligible: it => it.is_pro)
+  (payout.amounts, payout.unpaid.map(it => it.amount))
+}
+
+test "those who tie pool their places' prizes" {
+  golfers = pros([70, 68, 70, none, 72, 75])
+  list = [1000, 600, 401, 200]
+  expect share_out(golfers, list, :equal) == ([500, 1000, 500, none, 200, 0], [1])
+  expect share_out(golfers, list, :spread) == ([501, 1000, 500, none, 200, 0], [0])
+}
+
+test "places past the end of the list are worth 0" {
+  golfers = pros([1, 2, 2, 2, 3])
+  expect share_out(golfers, [100, 50], :equal) == ([100, 16, 16, 16, 0], [2])
+  expect share_out(golfers, [100, 50], :spread) == ([100, 17, 17, 16, 0], [0])
+  expect share_out(golfers, [], each(OddUnitRule.all)) == ([0, 0, 0, 0, 0], [0])
+}
+
+test "with no rankable entries, there are no groups" {
+  odd_units = each(OddUnitRule.all)
+  expect share_out([], [100, 50], odd_units) == ([], [])
+  expect share_out([pro(none)], [-1], odd_units) == ([none], [])
+}
+
+test "an ineligible entry's prize passes down, and it has no share in a tie" {
+  golfers = [amateur(68), amateur(70), pro(70), pro(70), pro(72)]
+  list = [1000, 601, 400, 200]
+  expect share_out(golfers, list, :equal) == ([0, 0, 800, 800, 400], [201])
+  expect share_out(golfers, list, :spread) == ([0, 0, 801, 800, 400], [200])
+}
+
+test "by default, everyone is eligible and in one group" {
+  payout = ranking.prizes(club, lower, _ => [100, 50, 20, 5], :equal)
+  expect payout.amounts == [none, 2, 20, 2, 100, 50]
+  expect payout.unpaid == [Unpaid { key: true, amount: 1 }]
+}
+
+test "each group pays from its own list, and they come in the order of their first rankable entries" {
+  payout = ranking.prizes(club, lower, class_prizes, :equal, it => it.class, it => it.is_pro)
+  expect payout.amounts == [none, 25, 300, 25, 500, 0]
+  expect payout.unpaid.map(it => "{it.key} {it.amount}") == ["junior 1", "adult 100", "guest 40"]
+}
+
+const limit = 10.pow(18)
+
+fn expect_bad_at(place: Size, list: [Int]) {
+  golfers: List<Golfer> = each(pros([5, 5, 5]), [amateur(5)])
+  expect share_out(golfers, list, each(OddUnitRule.all)) fails BadPrizeList(bad)
+    and bad.place == place
+}
+
+test "a list that rises is bad, even at a place that nobody reaches" {
+  expect_bad_at(5, [100, 50, 40, 30, 35])
+  expect_bad_at(2, [1, 2, -1])
+}
+
+test "a list with a negative amount is bad" {
+  expect_bad_at(2, [100, -1])
+  expect_bad_at(1, [Int.min_value()])
+}
+
+test "a list whose total passes 10^18 is bad" {
+  expect_bad_at(2, [limit, 1])
+  expect_bad_at(3, [limit / 2, limit / 2, 1])
+  expect_bad_at(1, [each(limit + 1, Int.max_value()), Int.max_value()])
+}
+
+test "a good list may repeat an amount, end in 0 or add up to 10^18" {
+  golfers = pros([5, 5, 5])
+  third = 333_333_333_333_333_333
+  expect share_out(golfers, [7, 7, 7, 0], each(OddUnitRule.all)) == ([7, 7, 7], [0])
+  expect share_out(golfers, [limit], :equal) == ([third, third, third], [1])
+  expect share_out(golfers, [limit, 0], :spread) == ([third + 1, third, third], [0])
+}
+
+test "a bad list's message gives the place" {
+  expect "{BadPrizeList { place: 5 }}"
+    == "prize 5 is negative, is more than the one before it, or takes the total past 10^18"
+}
