@@ -254,6 +254,47 @@ pub fn prizes<Entry, Group: Key + Copy>(
   Payout { amounts, unpaid }
 }
 
+// Returns the amount that each newcomer would get if it alone were added after the last entry. Only
+// the groups that rankable newcomers join are sorted, and only their lists are asked for.
+pub fn newcomer_prizes<Entry, Group: Key + Copy>(
+  entries: [Entry],
+  newcomers: [Entry],
+  compare: fn(Entry, Entry) -> Comparison,
+  prize_list: fn(Group) -> List<Int>,
+  odd_units: OddUnitRule,
+  group: fn(Entry) -> Group = one_group,
+  is_eligible: fn(Entry) -> Bool = everyone,
+) -> List<Int?> fails InconsistentComparison | BadPrizeList {
+  groups = members_by_group(entries, compare, group)
+  var contests = Map<Group, Contest>(), amounts = List<Int?>()
+  for index, newcomer in newcomers {
+    if not is_rankable(newcomer, compare) {
+      amounts.push(none)
+      continue
+    }
+
+    key = group(newcomer)
+    contest = contests.get_or_insert_by(key, () => {
+      members: [Int] = groups.get(key) else []
+      lineup = checked_lineup(entries, members, members.size + 1, compare)
+      purse = Purse.new(prize_list(key), entries, lineup.order, is_eligible)
+      Contest { lineup, purse }
+    })
+
+    // An ineligible newcomer is placed too, so that it's refused whenever its rank would be.
+    standing = contest.lineup.standing_of_newcomer(entries, newcomer, entries.size + index, compare)
+    amount = if is_eligible(newcomer) {
+      contest.purse.share_of_newcomer(standing, odd_units)
+    } else {
+      0
+    }
+
+    amounts.push(amount)
+  }
+
+  amounts
+}
+
 // Fails exactly if the comparison is inconsistent in some group, however large. It tries every pair
 // in each group, so its time grows with the square of a group's size.
 pub fn check_consistent<Entry, Group: Key + Copy>(

@@ -108,3 +108,13 @@ fn Purse.amount_at(self, at: Int, start: Int, end: Int, odd_units: OddUnitRule) 
   ahead = @taken[start]
   @share(ahead, @taken[end] - ahead, @taken[at] - ahead, odd_units)
 }
+
+// What's worked out once for a group, however many newcomers join it.
+type Contest { lineup: Lineup, purse: Purse }
+
+// Returns the amount for an eligible newcomer, whose standing counts ineligible entries too.
+fn Purse.share_of_newcomer(self, standing: Standing, odd_units: OddUnitRule) -> Int {
+  ahead = @taken[standing.ahead]
+  earlier = @taken[standing.ahead + standing.tied_earlier] - ahead
+  @share(ahead, earlier + 1, earlier, odd_units)
+}

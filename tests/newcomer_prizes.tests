@@ -1,0 +1,36 @@
+import ranking { BadPrizeList, OddUnitRule }
+import ./golf { Golfer, amateur, class_prizes, club, lower, pro, pros }
+
+// The test that calls this runs once for each rule.
+fn would_get(golfers: [Golfer], newcomers: [Golfer], lists: fn(Text) -> List<Int>) -> List<Int?> {
+  rule = each(OddUnitRule.all)
+  ranking.newcomer_prizes(golfers, newcomers, lower, lists, rule, it => it.class, it => it.is_pro)
+}
+
+test "a newcomer may win outright, join a tie, or be ineligible or unrankable" {
+  golfers = pros([70, 68, 70, none, 72, 75])
+  newcomers = [pro(67), pro(70), pro(72), amateur(60), pro(none)]
+  expect would_get(golfers, newcomers, _ => [1000, 600, 401, 200]) == [1000, 400, 100, 0, none]
+}
+
+test "ineligible entries take neither a place nor a share from a newcomer" {
+  golfers = [amateur(68), amateur(70), pro(70), pro(72)]
+  expect would_get(golfers, pros([68, 69, 70, 71, 73]), _ => [1000, 601, 400])
+    == [1000, 1000, 800, 601, 400]
+}
+
+test "by default, newcomers and entries are all eligible and in one group" {
+  expect ranking.newcomer_prizes(club, [amateur(60)], lower, _ => [100, 50, 20], :equal) == [35]
+}
+
+test "a newcomer is paid from its own group's list, even if the group has no entries" {
+  expect would_get(club, [pro(99, "guest"), pro(99, "youth")], class_prizes) == [40, 30]
+}
+
+test "a bad list fails the call only if a rankable newcomer joins its group" {
+  veteran = each(pro(99, "veteran"), amateur(99, "veteran"))
+  youth = pro(99, "youth")
+  expect would_get(club, [veteran], class_prizes) fails BadPrizeList { place: 2 }
+  expect would_get(club, [youth, veteran], class_prizes) fails BadPrizeList { place: 2 }
+  expect would_get(club + [veteran], [youth, pro(none, "veteran")], class_prizes) == [30, none]
+}
