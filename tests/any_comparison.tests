@@ -64,6 +64,39 @@ test "`check_consistent` passes or refuses a comparison that sometimes answers a
   expect 0 < refused < 500
 }
 
+test "a comparison and a test of eligibility that answer at random never overspend a purse" {
+  size = each(1, 2, 3, 8, 100)
+  var rng = random.new(1), coin = random.new(2), refused = 0
+  for _ in 0..500 {
+    scores = List.filled_by(size, _ => rng.below(5))
+    {
+      payout = ranking.prizes(
+        scores,
+        (a, b) => mostly_right(a, b, size, edit rng),
+        _ => [100, 50, 7],
+        :spread,
+        is_eligible: _ => coin.below(2) == 0,
+      )
+      amounts = payout.amounts.filter_map(amount => amount) + payout.unpaid.map(it => it.amount)
+      expect amounts.all(amount => amount >= 0) and amounts.sum() == 157 * payout.unpaid.size
+
+      told = ranking.newcomer_prizes(
+        scores,
+        [0, 2, 9],
+        (a, b) => mostly_right(a, b, size, edit rng),
+        _ => [100, 50, 7],
+        :spread,
+        is_eligible: _ => coin.below(2) == 0,
+      )
+      expect told.size == 3 and told.filter_map(amount => amount).all(amount => 0 <= amount <= 100)
+    } catch ranking.InconsistentComparison(_) {
+      refused += 1
+    }
+  }
+
+  expect 0 < refused < 500
+}
+
 // The newcomer, which is -1, does as the table says against the score at each index, and they do
 // as it says against the newcomer. The two needn't agree.
 fn by_table(a: Int, b: Int, outcomes: [(Comparison, Comparison)]) -> Comparison {

@@ -2,7 +2,7 @@
 // says which tables have to be refused.
 
 import random
-import ranking { Comparison, InconsistentComparison, lower_wins }
+import ranking { BadPrizeList, Comparison, InconsistentComparison, lower_wins }
 import ./model
 
 // The entries are the numbers from 0, so each is its own index.
@@ -86,10 +86,68 @@ fn Season.expect_an_exact_check(self) {
   expect not @each_group().any(rivals => @is_muddled(rivals))
 }
 
+fn refusal_of<Answer>(
+  call: fn() -> Answer fails InconsistentComparison | BadPrizeList,
+) -> InconsistentComparison? {
+  _ = call() catch failure {
+    match failure {
+      InconsistentComparison(refusal) => return refusal
+      BadPrizeList(_) => panic("a good list was refused")
+    }
+  }
+
+  none
+}
+
+fn is_odd(entry: Int) -> Bool { entry % 2 == 1 }
+
+// Half of the entries are ineligible, which mustn't change a refusal or its indexes.
+fn Season.expect_prizes_refused_as_ranks_are(self) {
+  entries = @entries()
+  expect refusal_of(
+    () => ranking.prizes(
+      entries,
+      (a, b) => @compare(a, b),
+      _ => [100, 50],
+      :spread,
+      it => @groups[it],
+      is_odd,
+    )
+  ) == refusal_of(() => ranking.standings(entries, (a, b) => @compare(a, b), it => @groups[it]))
+}
+
+fn Season.expect_newcomer_prizes_refused_as_ranks_are(self, count: Size) {
+  var entries = @entries()
+  newcomers = entries.split_off(entries.size - count)
+  expect refusal_of(
+    () => ranking.newcomer_prizes(
+      entries,
+      newcomers,
+      (a, b) => @compare(a, b),
+      _ => [100, 50],
+      :spread,
+      it => @groups[it],
+      is_odd,
+    )
+  )
+    == refusal_of(
+      () => ranking.newcomer_standings(
+        entries,
+        newcomers,
+        (a, b) => @compare(a, b),
+        it => @groups[it],
+      )
+    )
+}
+
 fn Season.expect_as_the_model_says(self) {
   @expect_an_exact_check()
   @expect_fair_ranks_or_a_true_refusal()
-  for count in 1..=2 { @expect_fair_newcomers_or_a_true_refusal(count) }
+  @expect_prizes_refused_as_ranks_are()
+  for count in 1..=2 {
+    @expect_fair_newcomers_or_a_true_refusal(count)
+    @expect_newcomer_prizes_refused_as_ranks_are(count)
+  }
 }
 
 test "every table of two entries is refused just if it's inconsistent" {

@@ -181,3 +181,46 @@ test "a small group's own pairs are tried once, however many newcomers join it" 
   _ = ranking.newcomer_standings(scores, scores, (a, b) => counted(a, b, edit asked))
   expect asked <= 4 * 63 * 63
 }
+
+test "a circle of wins gets no prizes, even if one of its teams is ineligible" {
+  guest: Team = each(:c, :d)
+  odd_units = each(ranking.OddUnitRule.all)
+  expect ranking.prizes(
+    [Team.a, :b, :c],
+    league,
+    _ => [100, 50],
+    odd_units,
+    is_eligible: team => team != guest,
+  ) fails InconsistentComparison { .. }
+  expect ranking.newcomer_prizes(
+    [Team.a, :b],
+    [Team.c],
+    league,
+    _ => [100, 50],
+    odd_units,
+    is_eligible: team => team != guest,
+  ) fails InconsistentComparison { .. }
+}
+
+// Only trying every pair finds the near misses among 2, 1 and 3, of which only 2 is eligible.
+fn prize_among_near_misses(size: Size) -> Int? {
+  scores: List<Int?> = [2, 1, 3, none]
+  entries = scores + far_apart(size - 3)
+  ranking.prizes(entries, near, _ => [100, 50], :equal, is_eligible: it => it == 2).amounts[0]
+}
+
+test "ineligible entries count towards the 64" {
+  expect prize_among_near_misses(64) fails InconsistentComparison { .. }
+  expect prize_among_near_misses(65) == 100
+}
+
+fn prize_of_guest_among_near_misses(size_with_guest: Size) -> Int? {
+  scores: List<Int?> = [2, 1, 3, none]
+  entries = scores + far_apart(size_with_guest - 4)
+  ranking.newcomer_prizes(entries, [9999], near, _ => [100], :equal, is_eligible: it => it == 2)[0]
+}
+
+test "an ineligible newcomer counts towards the 64" {
+  expect prize_of_guest_among_near_misses(64) fails InconsistentComparison { .. }
+  expect prize_of_guest_among_near_misses(65) == 0
+}
