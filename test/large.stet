@@ -1,6 +1,6 @@
-// Ranks a million entries in several shapes. Work that grew with the square of their number would
-// never finish.
-import ranking { Rank, lower_wins }
+// Ranks and pays a million entries in several shapes. Work that grew with the square of their
+// number would never finish.
+import ranking { OddUnitRule, Rank, lower_wins }
 
 const size = 1_000_000
 
@@ -12,6 +12,8 @@ fn main() {
   for tie_size in [1, 1000, size] { check_ties(scores, tie_size) }
   for groups in [100, size / 64, size] { check_groups(scores, groups) }
   check_newcomers(scores)
+  for odd_units in OddUnitRule.all { check_one_pool(odd_units) }
+  for groups in [1, size / 64, size] { check_prizes_in_groups(scores, groups) }
 
   // This does try every pair, so it gets fewer entries. Trying every triple would never finish.
   ranking.check_consistent(List.filled_by(10_000, i => i % 100), (a, b) => lower_wins(a, b))
@@ -34,4 +36,32 @@ fn check_groups(scores: [Int], groups: Divisor) {
 fn check_newcomers(scores: [Int]) {
   ranks = ranking.newcomer_ranks(scores, scores, (a, b) => lower_wins(a, b), :fractional)
   if ranks != scores.map(score => some(Rank(score) + 1.5)) { panic("wrong ranks for newcomers") }
+}
+
+fn lower(a: Int, b: Int) -> ranking.Comparison { lower_wins(a, b) }
+
+// Returns the prizes `top`, `top` - 1 and so on, down to 1.
+fn countdown(top: Size) -> List<Int> { List.filled_by(top, place => top - place) }
+
+// Everyone ties, and there's a prize for every place.
+fn check_one_pool(odd_units: OddUnitRule) {
+  scores = List.filled(size, 7)
+  payout = ranking.prizes(scores, lower, _ => countdown(size), odd_units)
+  lucky = if odd_units == :spread { 500_000 } else { 0 }
+  if payout.amounts != List.filled_by(size, i => some(500_000 + Int(i < lucky)))
+      or payout.unpaid.map(it => it.amount) != [500_000 - lucky] {
+    panic("wrong prizes under {odd_units}")
+  }
+
+  told = ranking.newcomer_prizes(scores, scores[..100_000], lower, _ => countdown(size), odd_units)
+  if told != List.filled(100_000, some(500_000)) { panic("wrong prizes for newcomers") }
+}
+
+fn check_prizes_in_groups(scores: [Int], groups: Divisor) {
+  top = size / groups
+  payout = ranking.prizes(scores, lower, _ => countdown(top), :equal, score => score % groups)
+  if payout.amounts != scores.map(score => some(top - score / groups))
+      or payout.unpaid.map(it => it.amount) != List.filled(groups, 0) {
+    panic("wrong prizes in {groups} groups")
+  }
 }
