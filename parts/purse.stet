@@ -31,7 +31,9 @@ const max_prize_total = 1_000_000_000_000_000_000
 
 // Both lists are running totals, so that a tie's pool takes no pass over the tie or its prizes.
 type Purse {
-  // totals[n] is what the first n prizes add up to.
+  // What the whole prize list adds up to.
+  total: Int,
+  // totals[n] is what the first n prizes add up to, as far as the group and a newcomer can reach.
   totals: List<Int>,
   // taken[n] is how many prize places the lineup's first n entries take up.
   taken: List<Int>,
@@ -43,21 +45,29 @@ fn Purse.new<Entry>(
   order: [Int],
   is_eligible: fn(Entry) -> Bool,
 ) -> Purse fails BadPrizeList {
-  Purse { totals: running_totals(prize_list), taken: places_taken(entries, order, is_eligible) }
+  Purse {
+    total: checked_total(prize_list),
+    totals: running_totals(prize_list.first_items(order.size + 1)),
+    taken: places_taken(entries, order, is_eligible),
+  }
 }
 
-fn running_totals(prize_list: [Int]) -> List<Int> fails BadPrizeList {
-  var totals = List.filled(prize_list.size + 1, 0)
+fn checked_total(prize_list: [Int]) -> Int fails BadPrizeList {
+  var total = 0
   for at, amount in prize_list {
-    if amount < 0
-        or (at > 0 and amount > prize_list[at - 1])
-        or amount > max_prize_total - totals[at] {
+    if amount < 0 or (at > 0 and amount > prize_list[at - 1]) or amount > max_prize_total - total {
       fail BadPrizeList { place: at + 1 }
     }
 
-    totals[at + 1] = totals[at] + amount
+    total += amount
   }
 
+  total
+}
+
+fn running_totals(amounts: [Int]) -> List<Int> {
+  var totals = List.filled(amounts.size + 1, 0)
+  for at, amount in amounts { totals[at + 1] = totals[at] + amount }
   totals
 }
 
@@ -86,7 +96,7 @@ fn Purse.share(self, ahead: Int, size: Int, earlier: Int, odd_units: OddUnitRule
 
 // Writes each member's amount at its entry's index, and returns what's left unpaid.
 fn Purse.pay(self, lineup: Lineup, odd_units: OddUnitRule, edit amounts: [Int?]) -> Int {
-  var unpaid = @totals[@totals.size - 1]
+  var unpaid = @total
   for tie in 0..lineup.bounds.size - 1 {
     start = lineup.bounds[tie]
     end = lineup.bounds[tie + 1]
