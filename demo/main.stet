@@ -2,14 +2,14 @@
 import ranking { lower_wins }
 import unicode
 
-data Runner { name: Text, class: Text, seconds: Int? }
+data Runner { name: Text, class: Text, seconds: Int?, is_guest: Bool = false }
 
 fn faster(a: Runner, b: Runner) -> ranking.Comparison { lower_wins(a.seconds, b.seconds) }
 
 const runners: List<Runner> = [
   Runner { name: "Ada", class: "adult", seconds: 1260 },
   Runner { name: "Ben", class: "junior", seconds: 1410 },
-  Runner { name: "Cleo", class: "adult", seconds: 1185 },
+  Runner { name: "Cleo", class: "adult", seconds: 1185, is_guest: true },
   Runner { name: "Dev", class: "adult", seconds: none },
   Runner { name: "Emi", class: "junior", seconds: 1260 },
   Runner { name: "Femi", class: "adult", seconds: 1530 },
@@ -18,22 +18,36 @@ const runners: List<Runner> = [
   Runner { name: "Ivo", class: "junior", seconds: 1700 },
 ]
 
+// Each class's prizes, in dollars.
+fn class_prizes(class: Text) -> List<Int> {
+  if class == "junior" { [30, 15, 10] } else { [100, 60, 40] }
+}
+
 fn main() {
   overall = ranking.standings(runners, faster)
   in_class = ranking.ranks(runners, faster, :competition, group: runner => runner.class)
+  payout = ranking.prizes(
+    runners,
+    faster,
+    class_prizes,
+    :equal,
+    group: runner => runner.class,
+    is_eligible: runner => not runner.is_guest,
+  )
 
   var rows: List<List<Text>> = [
     [
       "Runner", "Class", "Time", "Place", "Dense", "Fractional", "Percentile", "Quarter",
-      "In class",
+      "In class", "Prize",
     ],
   ]
 
   for index, runner in runners {
-    (some(seconds), some(standing), some(class_rank)) = (
+    (some(seconds), some(standing), some(class_rank), some(prize)) = (
       runner.seconds,
       overall[index],
       in_class[index],
+      payout.amounts[index],
     ) else {
       rows.push([runner.name, runner.class, "DNF"])
       continue
@@ -49,10 +63,14 @@ fn main() {
       standing.percentile().to_fixed(1),
       "{standing.tier(4, :promote)}",
       "{class_rank}",
+      if runner.is_guest { "guest" } else { "${prize}" },
     ])
   }
 
   Console.print(unicode.format_table(rows, []).trim_end())
+  for unpaid in payout.unpaid {
+    Console.print("The {unpaid.key} prizes leave ${unpaid.amount} unpaid.")
+  }
 
   you = Runner { name: "You", class: "adult", seconds: 1380 }
   if ranking.newcomer_ranks(runners, [you], faster, :competition) is [some(rank)] {
