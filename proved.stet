@@ -1,8 +1,10 @@
 // The rules in NOTES.md, as claims about the public functions. Users can't import this file.
-import ./ranking { Comparison, Convention, PercentileRule, Rank, Standing, TierCount, TieRule }
+import ./ranking {
+  Comparison, Convention, OddUnitRule, Payout, PercentileRule, Rank, Standing, TierCount, TieRule,
+}
 
 // An entry carries its result against every other, so these stand for all comparisons.
-pub data Entry { number: Int, group: Int, results: List<Comparison> }
+pub data Entry { number: Int, group: Int, results: List<Comparison>, is_eligible: Bool }
 
 fn compare(a: Entry, b: Entry) -> Comparison { a.results.get(b.number) else :incomparable }
 
@@ -381,6 +383,36 @@ pub fn is_told_its_real_rank(
 
   told = newcomer_ranks(entries, newcomers, convention)[index]
   told == ranks(entries + [newcomers[index]], convention)[entries.size]
+}
+
+fn is_eligible(entry: Entry) -> Bool { entry.is_eligible }
+
+// The groups' prize lists are in a map, which can stand for any choice of them.
+fn list_for(lists: Map<Int, List<Int>>, key: Int) -> List<Int> { lists.get(key) else [] }
+
+pub fn prizes(entries: [Entry], lists: Map<Int, List<Int>>, odd_units: OddUnitRule) -> Payout<Int> {
+  claim never panics
+
+  ranking.prizes(entries, compare, key => list_for(lists, key), odd_units, group, is_eligible)
+}
+
+pub fn newcomer_prizes(
+  entries: [Entry],
+  newcomers: [Entry],
+  lists: Map<Int, List<Int>>,
+  odd_units: OddUnitRule,
+) -> List<Int?> {
+  claim never panics
+
+  ranking.newcomer_prizes(
+    entries,
+    newcomers,
+    compare,
+    key => list_for(lists, key),
+    odd_units,
+    group,
+    is_eligible,
+  )
 }
 
 // One order across all the entries meets the condition of the claims above, under any grouping.

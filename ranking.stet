@@ -11,9 +11,10 @@
 
 pub module
 
-part parts/comparison, parts/definitions, parts/lineup, parts/pairs, parts/purse, parts/standing
-part parts/tier
-part proofs/counting, proofs/lineup, proofs/newcomer, proofs/pairs, proofs/percentile, proofs/tier
+part parts/comparison, parts/definitions, parts/lineup, parts/pairs, parts/prize_definitions
+part parts/purse, parts/standing, parts/tier
+part proofs/counting, proofs/lineup, proofs/newcomer, proofs/pairs, proofs/percentile, proofs/purse
+part proofs/tier
 
 // Returns each entry's rank.
 pub fn ranks<Entry, Group: Key + Copy>(
@@ -242,13 +243,85 @@ pub fn prizes<Entry, Group: Key + Copy>(
   group: fn(Entry) -> Group = one_group,
   is_eligible: fn(Entry) -> Bool = everyone,
 ) -> Payout<Group> fails InconsistentComparison | BadPrizeList {
+  claim if succeeds { marks_unrankable(result.amounts, entries, compare) }
+
+  // Whatever the comparison, each group's list is accounted for, and none is overspent.
+  claim if succeeds {
+    every entry in entries {
+      compare(entry, entry) == :incomparable
+        or any left in result.unpaid { left.key == group(entry) }
+    }
+  }
+
+  claim if succeeds {
+    every left in result.unpaid {
+      list = prize_list(left.key)
+      is_good_list(list)
+        and accounts_for(
+          list.sum(),
+          result.amounts,
+          members_of(entries, left.key, compare, group),
+          left.amount,
+        )
+    }
+  }
+
   groups = members_by_group(entries, compare, group)
   var amounts = List<Int?>.filled(entries.size, none), unpaid = List<Unpaid<Group>>()
   for key, members in groups {
+    invariant amounts.size == entries.size
+    invariant every index, entry in entries {
+      (amounts[index] is none)
+        == (compare(entry, entry) == :incomparable or _rest.has(group(entry)))
+    }
+
+    invariant every done, _ in groups {
+      _rest.has(done) or any left in unpaid { left.key == done }
+    }
+
+    invariant every left in unpaid { not _rest.has(left.key) }
+    invariant every left in unpaid {
+      list = prize_list(left.key)
+      is_good_list(list)
+        and accounts_for(
+          list.sum(),
+          amounts,
+          members_of(entries, left.key, compare, group),
+          left.amount,
+        )
+    }
+
+    spec before = amounts
+    proof members_are_listed(entries, key, compare, group)
     lineup = checked_lineup(entries, members, members.size, compare)
     purse = Purse.new(prize_list(key), entries, lineup.order, is_eligible)
-    left = purse.pay(lineup, odd_units, edit amounts)
-    unpaid.push(Unpaid { key, amount: left })
+    amount = purse.pay(lineup, odd_units, edit amounts)
+    prove every index in 0..entries.size {
+      lineup.order.has(index) == is_member(entries, index, key, compare, group)
+    }
+
+    prove accounts_for(purse.total, amounts, members, amount)
+    prove every left in unpaid {
+      accounts_for(
+        prize_list(left.key).sum(),
+        amounts,
+        members_of(entries, left.key, compare, group),
+        left.amount,
+      )
+    } by {
+      other_account_is_kept(
+        before,
+        amounts,
+        entries,
+        left.key,
+        prize_list(left.key).sum(),
+        left.amount,
+        compare,
+        group,
+      )
+    }
+
+    unpaid.push(Unpaid { key, amount })
   }
 
   Payout { amounts, unpaid }
@@ -265,15 +338,22 @@ pub fn newcomer_prizes<Entry, Group: Key + Copy>(
   group: fn(Entry) -> Group = one_group,
   is_eligible: fn(Entry) -> Bool = everyone,
 ) -> List<Int?> fails InconsistentComparison | BadPrizeList {
+  claim if succeeds { marks_unrankable(result, newcomers, compare) }
+
   groups = members_by_group(entries, compare, group)
   var contests = Map<Group, Contest>(), amounts = List<Int?>()
   for index, newcomer in newcomers {
+    invariant marks_unrankable(amounts, newcomers[..index], compare)
+    invariant every _, contest in contests { contest.is_in_range(entries.size) }
+
     if not is_rankable(newcomer, compare) {
       amounts.push(none)
       continue
     }
 
     key = group(newcomer)
+    proof members_are_listed(entries, key, compare, group)
+    prove groups.has(key) or members_of(entries, key, compare, group).size == 0
     contest = contests.get_or_insert_by(key, () => {
       members: [Int] = groups.get(key) else []
       lineup = checked_lineup(entries, members, members.size + 1, compare)

@@ -178,6 +178,7 @@ fn Lineup.standing_of_newcomer<Entry>(
       and result.tied_later == 0
   }
 
+  claim if succeeds { result.ahead + result.tied_earlier <= @order.size }
   claim if succeeds and @order.size < 64 and @agrees_up_to(@order.size, entries, compare) {
     fits_among(entries, @order, newcomer, compare)
   }

@@ -45,6 +45,14 @@ fn Purse.new<Entry>(
   order: [Int],
   is_eligible: fn(Entry) -> Bool,
 ) -> Purse fails BadPrizeList {
+  proved require are_indexes(order, entries.size)
+
+  claim succeeds == is_good_list(prize_list)
+  claim if fails BadPrizeList { place } { is_first_bad_at(prize_list, place) }
+  claim if succeeds {
+    result.is_in_range(order.size) and result.total == prize_list.sum()
+  }
+
   Purse {
     total: checked_total(prize_list),
     totals: running_totals(prize_list.first_items(order.size + 1)),
@@ -53,8 +61,19 @@ fn Purse.new<Entry>(
 }
 
 fn checked_total(prize_list: [Int]) -> Int fails BadPrizeList {
+  claim succeeds == is_good_list(prize_list)
+  claim if fails BadPrizeList { place } { is_first_bad_at(prize_list, place) }
+  claim if succeeds {
+    result == prize_list.sum() and every amount in prize_list { amount >= 0 }
+  }
+
   var total = 0
   for at, amount in prize_list {
+    invariant total == prize_list[..at].sum() and total >= 0
+    invariant every done in 0..at {
+      prize_list[done] >= 0 and not is_bad_at(prize_list, done + 1)
+    }
+
     if amount < 0 or (at > 0 and amount > prize_list[at - 1]) or amount > max_prize_total - total {
       fail BadPrizeList { place: at + 1 }
     }
@@ -66,8 +85,21 @@ fn checked_total(prize_list: [Int]) -> Int fails BadPrizeList {
 }
 
 fn running_totals(amounts: [Int]) -> List<Int> {
+  proved require amounts.sum() <= Int.max_value() and every amount in amounts { amount >= 0 }
+
+  claim result.size == amounts.size + 1 and never_falls(result)
+  claim every count, total in result {
+    total == amounts[..count].sum() and 0 <= total <= amounts.sum()
+  }
+
   var totals = List.filled(amounts.size + 1, 0)
-  for at, amount in amounts { totals[at + 1] = totals[at] + amount }
+  for at, amount in amounts {
+    invariant totals.size == amounts.size + 1
+    invariant every count in 0..at + 1 { totals[count] == amounts[..count].sum() }
+
+    totals[at + 1] = totals[at] + amount
+  }
+
   totals
 }
 
@@ -76,8 +108,18 @@ fn places_taken<Entry>(
   order: [Int],
   is_eligible: fn(Entry) -> Bool,
 ) -> List<Int> {
+  proved require are_indexes(order, entries.size)
+
+  // This stands alone so that it's also known for a test that has effects.
+  claim are_running_counts(result, order.size)
+
   var taken = List.filled(order.size + 1, 0)
-  for at, index in order { taken[at + 1] = taken[at] + Int(is_eligible(entries[index])) }
+  for at, index in order {
+    invariant taken.size == order.size + 1 and are_running_counts(taken[..at + 1], at)
+
+    taken[at + 1] = taken[at] + Int(is_eligible(entries[index]))
+  }
+
   taken
 }
 
@@ -87,6 +129,14 @@ fn Purse.worth(self, count: Int) -> Int { @totals[min(count, @totals.size - 1)] 
 // Returns the amount for one of a tie of `size` eligible entries, which has `ahead` eligible ones
 // before it. `earlier` is how many of the tie were passed before this one.
 fn Purse.share(self, ahead: Int, size: Int, earlier: Int, odd_units: OddUnitRule) -> Int {
+  proved require @has_sound_totals()
+    and ahead >= 0
+    and 0 <= earlier < size
+    and ahead + size <= @taken.size
+
+  claim result
+    == share_of(@total_up_to(ahead + size) - @total_up_to(ahead), size, earlier, odd_units)
+
   pool = @worth(ahead + size) - @worth(ahead)
   match odd_units {
     :equal => pool / size
@@ -96,14 +146,47 @@ fn Purse.share(self, ahead: Int, size: Int, earlier: Int, odd_units: OddUnitRule
 
 // Writes each member's amount at its entry's index, and returns what's left unpaid.
 fn Purse.pay(self, lineup: Lineup, odd_units: OddUnitRule, edit amounts: [Int?]) -> Int {
+  spec order = lineup.order
+
+  proved require lineup.is_in_range(amounts.size) and @is_in_range(order.size)
+
+  claim amounts.size == (old amounts).size
+  claim every index in 0..amounts.size {
+    if order.has(index) {
+      amounts[index] is not none
+    } else {
+      amounts[index] == (old amounts)[index]
+    }
+  }
+
+  claim if order.all_distinct(index => index) { accounts_for(@total, amounts, order, result) }
+
   var unpaid = @total
   for tie in 0..lineup.bounds.size - 1 {
+    invariant unpaid >= @total - @total_up_to(@taken_before(lineup.bounds[tie]))
+    invariant every done in 0..lineup.bounds[tie] { amounts[order[done]] is not none }
+    invariant if order.all_distinct(index => index) {
+      accounts_for(@total, amounts, order[..lineup.bounds[tie]], unpaid)
+    }
+
     start = lineup.bounds[tie]
     end = lineup.bounds[tie + 1]
+    proof tie_spends_only_its_pool(self, order.size, end - 1, start, end, odd_units)
     for at in start..end {
+      invariant unpaid >= @total - @spent_before(at, start, end)
+      invariant every done in 0..at { amounts[order[done]] is not none }
+      invariant if order.all_distinct(index => index) {
+        accounts_for(@total, amounts, order[..at], unpaid)
+      }
+
+      spec before = amounts
+      proof tie_spends_only_its_pool(self, order.size, at, start, end, odd_units)
       amount = @amount_at(at, start, end, odd_units)
       amounts[lineup.order[at]] = amount
       unpaid -= amount
+      proof if order.all_distinct(index => index) {
+        same_amounts_have_one_sum(before, amounts, order[..at])
+      }
     }
   }
 
@@ -112,6 +195,10 @@ fn Purse.pay(self, lineup: Lineup, odd_units: OddUnitRule, edit amounts: [Int?])
 
 // Returns the amount for this position of the lineup, whose tie has the positions start..end.
 fn Purse.amount_at(self, at: Int, start: Int, end: Int, odd_units: OddUnitRule) -> Int {
+  proved require @is_in_range(@taken.size - 1) and 0 <= start <= at < end < @taken.size
+
+  claim result == @due_at(at, start, end, odd_units)
+
   is_eligible = @taken[at + 1] > @taken[at]
   if not is_eligible { return 0 }
 
@@ -124,6 +211,9 @@ type Contest { lineup: Lineup, purse: Purse }
 
 // Returns the amount for an eligible newcomer, whose standing counts ineligible entries too.
 fn Purse.share_of_newcomer(self, standing: Standing, odd_units: OddUnitRule) -> Int {
+  proved require @is_in_range(@taken.size - 1)
+  proved require standing.ahead + standing.tied_earlier < @taken.size
+
   ahead = @taken[standing.ahead]
   earlier = @taken[standing.ahead + standing.tied_earlier] - ahead
   @share(ahead, earlier + 1, earlier, odd_units)

@@ -1,0 +1,136 @@
+// Why a purse is never overspent, whatever the comparison says.
+
+part of ranking
+
+spec fn never_falls(numbers: [Int]) -> Bool {
+  every late in 0..numbers.size {
+    every early in 0..late { numbers[early] <= numbers[late] }
+  }
+}
+
+// These count some of `size` items, one item at a time.
+spec fn are_running_counts(counts: [Int], size: Int) -> Bool {
+  counts.size == size + 1
+    and never_falls(counts)
+    and (every at, count in counts { 0 <= count <= at })
+    and every late in 0..counts.size {
+      every early in 0..late { counts[late] - counts[early] <= late - early }
+    }
+}
+
+// This much holds of the purse of `size` entries, whoever is eligible.
+spec fn Purse.is_in_range(self, size: Int) -> Bool {
+  @has_sound_totals() and are_running_counts(@taken, size)
+}
+
+spec fn Contest.is_in_range(self, size: Int) -> Bool {
+  @lineup.is_in_range(size) and @purse.is_in_range(@lineup.order.size)
+}
+
+spec fn Purse.has_sound_totals(self) -> Bool {
+  @totals.size > 0 and never_falls(@totals) and every total in @totals { 0 <= total <= @total }
+}
+
+// What the first `count` places are worth, going by the running totals.
+spec fn Purse.total_up_to(self, count: Int) -> Int {
+  if count < 0 or @totals.size == 0 { 0 } else { @totals[min(count, @totals.size - 1)] }
+}
+
+// The pool of the tie at the positions start..end.
+spec fn Purse.pool_of(self, start: Int, end: Int) -> Int {
+  @total_up_to(@taken_before(end)) - @total_up_to(@taken_before(start))
+}
+
+spec fn Purse.taken_before(self, at: Int) -> Int {
+  if 0 <= at < @taken.size { @taken[at] } else { 0 }
+}
+
+// How many of the positions start..end are eligible.
+spec fn Purse.eligible_in(self, start: Int, end: Int) -> Int {
+  @taken_before(end) - @taken_before(start)
+}
+
+// The amount for a position in the tie start..end.
+spec fn Purse.due_at(self, at: Int, start: Int, end: Int, odd_units: OddUnitRule) -> Int {
+  if @eligible_in(at, at + 1) <= 0 { return 0 }
+  share_of(@pool_of(start, end), @eligible_in(start, end), @eligible_in(start, at), odd_units)
+}
+
+// The most that either rule pays out before a position in the tie start..end.
+spec fn Purse.spent_before(self, at: Int, start: Int, end: Int) -> Int {
+  @total_up_to(@taken_before(start))
+    + first_shares(@pool_of(start, end), @eligible_in(start, end), @eligible_in(start, at))
+}
+
+// What the first `count` of a tie of `size` get between them, if the odd units are spread.
+spec fn first_shares(pool: Int, size: Int, count: Int) -> Int {
+  opaque
+  if size < 1 { 0 } else { count * (pool / size) + min(count, pool % size) }
+}
+
+proof fn shares_fit_the_pool(pool: Int, size: Int, count: Int, odd_units: OddUnitRule) {
+  require pool >= 0, 0 <= count <= size
+  claim first_shares(pool, size, 0) == 0
+  claim first_shares(pool, size, count) <= pool
+  claim 0
+    <= share_of(pool, size, count, odd_units)
+    <= first_shares(pool, size, count + 1) - first_shares(pool, size, count)
+}
+
+proof fn tie_spends_only_its_pool(
+  purse: Purse,
+  size: Int,
+  at: Int,
+  start: Int,
+  end: Int,
+  odd_units: OddUnitRule,
+) {
+  spec due = purse.due_at(at, start, end, odd_units)
+
+  require purse.is_in_range(size), 0 <= start <= at < end <= size
+
+  claim purse.spent_before(start, start, end) == purse.total_up_to(purse.taken_before(start))
+  claim 0 <= due <= purse.spent_before(at + 1, start, end) - purse.spent_before(at, start, end)
+  claim purse.spent_before(at + 1, start, end)
+    <= purse.total_up_to(purse.taken_before(end))
+    <= purse.total
+
+  pool = purse.pool_of(start, end)
+  shares_fit_the_pool(pool, purse.eligible_in(start, end), purse.eligible_in(start, at), odd_units)
+  shares_fit_the_pool(
+    pool,
+    purse.eligible_in(start, end),
+    purse.eligible_in(start, at + 1),
+    odd_units,
+  )
+}
+
+proof fn same_amounts_have_one_sum(before: [Int?], after: [Int?], members: [Int]) {
+  require every index in members { paid_to(after, index) == paid_to(before, index) }
+  claim members.sum(index => paid_to(after, index)) == members.sum(index => paid_to(before, index))
+}
+
+// Paying one group leaves another's account as it was.
+proof fn other_account_is_kept<Entry: Exact, Group: Key>(
+  before: [Int?],
+  after: [Int?],
+  entries: [Entry],
+  key: Group,
+  total: Int,
+  unpaid: Int,
+  compare: fn(Entry, Entry) -> Comparison,
+  group: fn(Entry) -> Group,
+) {
+  spec members = members_of(entries, key, compare, group)
+
+  require accounts_for(total, before, members, unpaid)
+  require every index in 0..entries.size {
+    if is_member(entries, index, key, compare, group) {
+      paid_to(after, index) == paid_to(before, index)
+    }
+  }
+
+  claim accounts_for(total, after, members, unpaid)
+
+  same_amounts_have_one_sum(before, after, members)
+}
