@@ -13,8 +13,8 @@ pub module
 
 part parts/comparison, parts/definitions, parts/lineup, parts/pairs, parts/prize_definitions
 part parts/purse, parts/standing, parts/tier
-part proofs/counting, proofs/lineup, proofs/newcomer, proofs/pairs, proofs/percentile, proofs/purse
-part proofs/tier
+part proofs/counting, proofs/lineup, proofs/newcomer, proofs/pairs, proofs/percentile, proofs/prizes
+part proofs/purse, proofs/tier
 
 // Returns each entry's rank.
 pub fn ranks<Entry, Group: Key + Copy>(
@@ -266,6 +266,31 @@ pub fn prizes<Entry, Group: Key + Copy>(
     }
   }
 
+  // Each entry of a consistent group gets what the rules give it, and no small group is paid unless
+  // it's consistent.
+  claim if succeeds {
+    every index, entry in entries {
+      if orders_its_group(entries, index, compare, group) {
+        rivals = members_of(entries, group(entry), compare, group)
+        list = prize_list(group(entry))
+        paid_to(result.amounts, index)
+          == prize_due(entries, rivals, index, list, odd_units, compare, is_eligible)
+      } else {
+        not is_among_at_most(64, entries, index, compare, group)
+      }
+    }
+  }
+
+  claim if fails InconsistentComparison { first, second } {
+    are_to_blame(entries, first, second, compare, group)
+  }
+
+  claim if fails BadPrizeList { place } {
+    any entry in entries {
+      compare(entry, entry) != :incomparable and is_first_bad_at(prize_list(group(entry)), place)
+    }
+  }
+
   groups = members_by_group(entries, compare, group)
   var amounts = List<Int?>.filled(entries.size, none), unpaid = List<Unpaid<Group>>()
   for key, members in groups {
@@ -291,9 +316,22 @@ pub fn prizes<Entry, Group: Key + Copy>(
         )
     }
 
+    invariant every index, entry in entries {
+      amounts[index] is none
+        or if orders_its_group(entries, index, compare, group) {
+          rivals = members_of(entries, group(entry), compare, group)
+          list = prize_list(group(entry))
+          paid_to(amounts, index)
+            == prize_due(entries, rivals, index, list, odd_units, compare, is_eligible)
+        } else {
+          not is_among_at_most(64, entries, index, compare, group)
+        }
+    }
+
     spec before = amounts
     proof members_are_listed(entries, key, compare, group)
     lineup = checked_lineup(entries, members, members.size, compare)
+    prove is_member(entries, members[0], key, compare, group)
     purse = Purse.new(prize_list(key), entries, lineup.order, is_eligible)
     amount = purse.pay(lineup, odd_units, edit amounts)
     prove every index in 0..entries.size {
@@ -318,6 +356,20 @@ pub fn prizes<Entry, Group: Key + Copy>(
         left.amount,
         compare,
         group,
+      )
+    }
+
+    proof if have_one_order(entries, members, compare) {
+      paid_amounts_are_due(
+        entries,
+        members,
+        lineup,
+        purse,
+        amounts,
+        prize_list(key),
+        odd_units,
+        compare,
+        is_eligible,
       )
     }
 
@@ -421,6 +473,7 @@ fn members_by_group<Entry, Group: Key + Copy>(
   }
 
   claim every key, members in result { members == members_of(entries, key, compare, group) }
+  claim every _, members in result { members.size > 0 }
 
   var groups = Map<Group, List<Int>>()
   for index, entry in entries {
@@ -431,6 +484,8 @@ fn members_by_group<Entry, Group: Key + Copy>(
     invariant every key, members in groups {
       members == range_list(0, index).filter(done => is_member(entries, done, key, compare, group))
     }
+
+    invariant every _, members in groups { members.size > 0 }
 
     if is_rankable(entry, compare) { groups.get_or_insert(group(entry), []).push(index) }
   }

@@ -36,3 +36,53 @@ pub spec fn share_of(pool: Int, size: Int, earlier: Int, odd_units: OddUnitRule)
   if size < 1 { return 0 }
   if odd_units == :spread and earlier < pool % size { pool / size + 1 } else { pool / size }
 }
+
+// What the first `count` places are worth. Those past the end of the list are worth 0.
+pub spec fn worth_of(list: [Int], count: Int) -> Int { list[..max(0, min(count, list.size))].sum() }
+
+// A share of the pool of the `size` places that follow the first `ahead`.
+pub spec fn share_of_places(
+  list: [Int],
+  ahead: Int,
+  size: Int,
+  earlier: Int,
+  odd_units: OddUnitRule,
+) -> Int {
+  share_of(worth_of(list, ahead + size) - worth_of(list, ahead), size, earlier, odd_units)
+}
+
+pub spec fn is_eligible_at<Entry: Exact>(
+  entries: [Entry],
+  index: Int,
+  is_eligible: fn(Entry) -> Bool,
+) -> Bool {
+  0 <= index < entries.size and is_eligible(entries[index])
+}
+
+// The members among whom prize places are counted.
+pub spec fn contenders_among<Entry: Exact>(
+  entries: [Entry],
+  members: [Int],
+  is_eligible: fn(Entry) -> Bool,
+) -> [Int] {
+  members.filter(index => is_eligible_at(entries, index, is_eligible))
+}
+
+// What the rules give the member at this index.
+pub spec fn prize_due<Entry: Exact>(
+  entries: [Entry],
+  members: [Int],
+  index: Int,
+  list: [Int],
+  odd_units: OddUnitRule,
+  compare: fn(Entry, Entry) -> Comparison,
+  is_eligible: fn(Entry) -> Bool,
+) -> Int {
+  opaque
+  if not is_eligible_at(entries, index, is_eligible) { return 0 }
+  contenders = contenders_among(entries, members, is_eligible)
+  ahead = count_that_are(:better, entries, contenders, entries[index], compare)
+  size = count_that_are(:tied, entries, contenders, entries[index], compare)
+  earlier = count_tied_before(index, entries, contenders, entries[index], compare)
+  share_of_places(list, ahead, size, earlier, odd_units)
+}

@@ -53,6 +53,11 @@ fn Purse.new<Entry>(
     result.is_in_range(order.size) and result.total == prize_list.sum()
   }
 
+  claim if succeeds { result.holds(prize_list) }
+  claim if succeeds {
+    counts_the_eligible(result.taken, entries, order, is_eligible)
+  }
+
   Purse {
     total: checked_total(prize_list),
     totals: running_totals(prize_list.first_items(order.size + 1)),
@@ -113,9 +118,14 @@ fn places_taken<Entry>(
   // This stands alone so that it's also known for a test that has effects.
   claim are_running_counts(result, order.size)
 
+  claim counts_the_eligible(result, entries, order, is_eligible)
+
   var taken = List.filled(order.size + 1, 0)
   for at, index in order {
     invariant taken.size == order.size + 1 and are_running_counts(taken[..at + 1], at)
+    invariant every done in 0..at + 1 {
+      taken[done] == order[..done].count(other => is_eligible_at(entries, other, is_eligible))
+    }
 
     taken[at + 1] = taken[at] + Int(is_eligible(entries[index]))
   }
@@ -147,6 +157,7 @@ fn Purse.share(self, ahead: Int, size: Int, earlier: Int, odd_units: OddUnitRule
 // Writes each member's amount at its entry's index, and returns what's left unpaid.
 fn Purse.pay(self, lineup: Lineup, odd_units: OddUnitRule, edit amounts: [Int?]) -> Int {
   spec order = lineup.order
+  spec is_distinct = order.all_distinct(index => index)
 
   proved require lineup.is_in_range(amounts.size) and @is_in_range(order.size)
 
@@ -159,15 +170,19 @@ fn Purse.pay(self, lineup: Lineup, odd_units: OddUnitRule, edit amounts: [Int?])
     }
   }
 
-  claim if order.all_distinct(index => index) { accounts_for(@total, amounts, order, result) }
+  claim if is_distinct { accounts_for(@total, amounts, order, result) }
+
+  claim if is_distinct { @has_paid(lineup, amounts, order.size, odd_units) }
 
   var unpaid = @total
   for tie in 0..lineup.bounds.size - 1 {
     invariant unpaid >= @total - @total_up_to(@taken_before(lineup.bounds[tie]))
     invariant every done in 0..lineup.bounds[tie] { amounts[order[done]] is not none }
-    invariant if order.all_distinct(index => index) {
+    invariant if is_distinct {
       accounts_for(@total, amounts, order[..lineup.bounds[tie]], unpaid)
     }
+
+    invariant if is_distinct { @has_paid(lineup, amounts, lineup.bounds[tie], odd_units) }
 
     start = lineup.bounds[tie]
     end = lineup.bounds[tie + 1]
@@ -175,18 +190,16 @@ fn Purse.pay(self, lineup: Lineup, odd_units: OddUnitRule, edit amounts: [Int?])
     for at in start..end {
       invariant unpaid >= @total - @spent_before(at, start, end)
       invariant every done in 0..at { amounts[order[done]] is not none }
-      invariant if order.all_distinct(index => index) {
-        accounts_for(@total, amounts, order[..at], unpaid)
-      }
+      invariant if is_distinct { accounts_for(@total, amounts, order[..at], unpaid) }
+
+      invariant if is_distinct { @has_paid(lineup, amounts, at, odd_units) }
 
       spec before = amounts
       proof tie_spends_only_its_pool(self, order.size, at, start, end, odd_units)
       amount = @amount_at(at, start, end, odd_units)
       amounts[lineup.order[at]] = amount
       unpaid -= amount
-      proof if order.all_distinct(index => index) {
-        same_amounts_have_one_sum(before, amounts, order[..at])
-      }
+      proof if is_distinct { same_amounts_have_one_sum(before, amounts, order[..at]) }
     }
   }
 
