@@ -390,10 +390,69 @@ fn is_eligible(entry: Entry) -> Bool { entry.is_eligible }
 // The groups' prize lists are in a map, which can stand for any choice of them.
 fn list_for(lists: Map<Int, List<Int>>, key: Int) -> List<Int> { lists.get(key) else [] }
 
-pub fn prizes(entries: [Entry], lists: Map<Int, List<Int>>, odd_units: OddUnitRule) -> Payout<Int> {
-  claim never panics
+// Each rankable entry's group has a good list.
+spec fn have_good_lists(entries: [Entry], lists: Map<Int, List<Int>>) -> Bool {
+  every entry in entries {
+    compare(entry, entry) == :incomparable or ranking.is_good_list(lists.get(entry.group) else [])
+  }
+}
 
-  ranking.prizes(entries, compare, key => list_for(lists, key), odd_units, group, is_eligible)
+pub fn prizes(entries: [Entry], lists: Map<Int, List<Int>>, odd_units: OddUnitRule) -> Payout<Int> {
+  spec can_be_paid =
+    ranking.orders_each_group(entries, compare, group) and have_good_lists(entries, lists)
+
+  claim before is_eligible(entry) { compare(entry, entry) != :incomparable }
+  claim never panics
+  claim if muddles_a_small_group(entries) or not have_good_lists(entries, lists) { fails }
+  claim if can_be_paid {
+    succeeds and every i in 0..entries.size {
+      every j in 0..entries.size { are_paid_fairly(result.amounts, entries, i, j, odd_units) }
+    }
+  }
+
+  payout =
+    ranking.prizes(entries, compare, key => list_for(lists, key), odd_units, group, is_eligible)
+  prove every i in 0..entries.size {
+    every j in 0..entries.size {
+      if can_be_paid { are_paid_fairly(payout.amounts, entries, i, j, odd_units) }
+    }
+  } by {
+    if can_be_paid and are_eligible_rivals(entries, i, j) {
+      rivals = members(entries, entries[i].group)
+      list = lists.get(entries[i].group) else []
+      ranking.members_are_listed(entries, entries[i].group, compare, group)
+      ranking.due_prizes_are_fair(entries, rivals, i, j, list, odd_units, compare, is_eligible)
+      ranking.due_prizes_are_fair(entries, rivals, j, i, list, odd_units, compare, is_eligible)
+    }
+  }
+
+  payout
+}
+
+spec fn are_eligible_rivals(entries: [Entry], i: Int, j: Int) -> Bool {
+  ranking.are_rivals(entries, i, j, compare, group)
+    and entries[i].is_eligible
+    and entries[j].is_eligible
+}
+
+spec fn are_paid_fairly(
+  amounts: [Int?],
+  entries: [Entry],
+  i: Int,
+  j: Int,
+  odd_units: OddUnitRule,
+) -> Bool {
+  if are_eligible_rivals(entries, i, j) {
+    amounts.size == entries.size
+      and amounts[i] is some(a)
+      and amounts[j] is some(b)
+      and match compare(entries[i], entries[j]) {
+        :better => a >= b
+        :worse => a <= b
+        :tied => if odd_units == :equal { a == b } else { -1 <= a - b <= 1 }
+        :incomparable => false
+      }
+  }
 }
 
 pub fn newcomer_prizes(

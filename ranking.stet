@@ -13,8 +13,8 @@ pub module
 
 part parts/comparison, parts/definitions, parts/lineup, parts/pairs, parts/prize_definitions
 part parts/purse, parts/standing, parts/tier
-part proofs/counting, proofs/lineup, proofs/newcomer, proofs/pairs, proofs/percentile, proofs/prizes
-part proofs/purse, proofs/tier
+part proofs/counting, proofs/fair_prizes, proofs/lineup, proofs/newcomer, proofs/pairs
+part proofs/percentile, proofs/prizes, proofs/purse, proofs/tier
 
 // Returns each entry's rank.
 pub fn ranks<Entry, Group: Key + Copy>(
