@@ -461,6 +461,7 @@ pub fn newcomer_prizes(
   lists: Map<Int, List<Int>>,
   odd_units: OddUnitRule,
 ) -> List<Int?> {
+  claim before is_eligible(entry) { compare(entry, entry) != :incomparable }
   claim never panics
 
   ranking.newcomer_prizes(
@@ -472,6 +473,26 @@ pub fn newcomer_prizes(
     group,
     is_eligible,
   )
+}
+
+// Asks what one of the newcomers would get, and then really adds it.
+pub fn is_told_its_real_prize(
+  entries: [Entry],
+  newcomers: [Entry],
+  index: Size,
+  lists: Map<Int, List<Int>>,
+  odd_units: OddUnitRule,
+) -> Bool {
+  require index < newcomers.size
+  claim if ranking.orders_each_group(entries + [newcomers[index]], compare, group)
+      and have_good_lists(entries, lists)
+      and have_good_lists(newcomers, lists)
+      and every newcomer in newcomers { ranking.fits_in(entries, newcomer, compare, group) } {
+    succeeds and result
+  }
+
+  told = newcomer_prizes(entries, newcomers, lists, odd_units)[index]
+  told == prizes(entries + [newcomers[index]], lists, odd_units).amounts[entries.size]
 }
 
 // One order across all the entries meets the condition of the claims above, under any grouping.

@@ -13,8 +13,8 @@ pub module
 
 part parts/comparison, parts/definitions, parts/lineup, parts/pairs, parts/prize_definitions
 part parts/purse, parts/standing, parts/tier
-part proofs/counting, proofs/fair_prizes, proofs/lineup, proofs/newcomer, proofs/pairs
-part proofs/percentile, proofs/prizes, proofs/purse, proofs/tier
+part proofs/counting, proofs/fair_prizes, proofs/lineup, proofs/newcomer, proofs/newcomer_prizes
+part proofs/pairs, proofs/percentile, proofs/prizes, proofs/purse, proofs/tier
 
 // Returns each entry's rank.
 pub fn ranks<Entry, Group: Key + Copy>(
@@ -390,13 +390,69 @@ pub fn newcomer_prizes<Entry, Group: Key + Copy>(
   group: fn(Entry) -> Group = one_group,
   is_eligible: fn(Entry) -> Bool = everyone,
 ) -> List<Int?> fails InconsistentComparison | BadPrizeList {
+  spec can_be_placed = every newcomer in newcomers { fits_in(entries, newcomer, compare, group) }
+
   claim if succeeds { marks_unrankable(result, newcomers, compare) }
+  claim if succeeds and can_be_placed {
+    every index, newcomer in newcomers {
+      if result[index] is some(amount) {
+        list = prize_list(group(newcomer))
+        amount == prize_once_added(entries, newcomer, list, odd_units, compare, group, is_eligible)
+      }
+    }
+  }
+
+  claim if succeeds {
+    every newcomer in newcomers {
+      fits_in_if_small(entries, newcomer, compare, group)
+        and (compare(newcomer, newcomer) == :incomparable
+          or is_good_list(prize_list(group(newcomer))))
+    }
+  }
+
+  claim if fails InconsistentComparison(_) { not can_be_placed }
+  claim if fails BadPrizeList { place } {
+    any newcomer in newcomers {
+      compare(newcomer, newcomer) != :incomparable
+        and is_first_bad_at(prize_list(group(newcomer)), place)
+    }
+  }
 
   groups = members_by_group(entries, compare, group)
   var contests = Map<Group, Contest>(), amounts = List<Int?>()
   for index, newcomer in newcomers {
     invariant marks_unrankable(amounts, newcomers[..index], compare)
     invariant every _, contest in contests { contest.is_in_range(entries.size) }
+    invariant if can_be_placed {
+      every done in 0..index {
+        if amounts[done] is some(told) {
+          asker = newcomers[done]
+          list = prize_list(group(asker))
+          told == prize_once_added(entries, asker, list, odd_units, compare, group, is_eligible)
+        }
+      }
+    }
+
+    invariant if can_be_placed {
+      every key, contest in contests {
+        contest.lineup.is_of(entries, members_of(entries, key, compare, group), compare)
+      }
+    }
+
+    invariant every done in newcomers[..index] {
+      fits_in_if_small(entries, done, compare, group)
+        and (compare(done, done) == :incomparable or is_good_list(prize_list(group(done))))
+    }
+
+    invariant every key, contest in contests {
+      contest.lineup.is_checked_if_small(entries, members_of(entries, key, compare, group), compare)
+    }
+
+    invariant every key, contest in contests {
+      is_good_list(prize_list(key))
+        and contest.purse.holds(prize_list(key))
+        and counts_the_eligible(contest.purse.taken, entries, contest.lineup.order, is_eligible)
+    }
 
     if not is_rankable(newcomer, compare) {
       amounts.push(none)
@@ -406,6 +462,7 @@ pub fn newcomer_prizes<Entry, Group: Key + Copy>(
     key = group(newcomer)
     proof members_are_listed(entries, key, compare, group)
     prove groups.has(key) or members_of(entries, key, compare, group).size == 0
+    proof if can_be_placed { newcomer_joins(entries, newcomer, compare, group) }
     contest = contests.get_or_insert_by(key, () => {
       members: [Int] = groups.get(key) else []
       lineup = checked_lineup(entries, members, members.size + 1, compare)
@@ -413,12 +470,35 @@ pub fn newcomer_prizes<Entry, Group: Key + Copy>(
       Contest { lineup, purse }
     })
 
+    proof if can_be_placed {
+      rivals = members_of(entries, key, compare, group)
+      newcomer_follows(entries, rivals, contest.lineup, newcomer, compare)
+    }
+
     // An ineligible newcomer is placed too, so that it's refused whenever its rank would be.
     standing = contest.lineup.standing_of_newcomer(entries, newcomer, entries.size + index, compare)
     amount = if is_eligible(newcomer) {
       contest.purse.share_of_newcomer(standing, odd_units)
     } else {
       0
+    }
+
+    proof if can_be_placed {
+      newcomer_is_told_its_due(
+        entries,
+        contest,
+        newcomer,
+        standing,
+        prize_list(key),
+        odd_units,
+        compare,
+        group,
+        is_eligible,
+      )
+    }
+
+    proof if contest.lineup.order.size < 64 {
+      placed_newcomer_fits_in(entries, contest.lineup, newcomer, compare, group)
     }
 
     amounts.push(amount)

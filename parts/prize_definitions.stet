@@ -86,3 +86,19 @@ pub spec fn prize_due<Entry: Exact>(
   earlier = count_tied_before(index, entries, contenders, entries[index], compare)
   share_of_places(list, ahead, size, earlier, odd_units)
 }
+
+// What the rules give a rankable newcomer, once it's the last of the entries.
+pub spec fn prize_once_added<Entry: Exact, Group: Key>(
+  entries: [Entry],
+  newcomer: Entry,
+  list: [Int],
+  odd_units: OddUnitRule,
+  compare: fn(Entry, Entry) -> Comparison,
+  group: fn(Entry) -> Group,
+  is_eligible: fn(Entry) -> Bool,
+) -> Int {
+  opaque
+  joined = entries + [newcomer]
+  members = members_of(joined, group(newcomer), compare, group)
+  prize_due(joined, members, entries.size, list, odd_units, compare, is_eligible)
+}

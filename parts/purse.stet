@@ -227,6 +227,8 @@ fn Purse.share_of_newcomer(self, standing: Standing, odd_units: OddUnitRule) -> 
   proved require @is_in_range(@taken.size - 1)
   proved require standing.ahead + standing.tied_earlier < @taken.size
 
+  claim result == @due_on_joining(standing.ahead, standing.ahead + standing.tied_earlier, odd_units)
+
   ahead = @taken[standing.ahead]
   earlier = @taken[standing.ahead + standing.tied_earlier] - ahead
   @share(ahead, earlier + 1, earlier, odd_units)
