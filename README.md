@@ -1,5 +1,5 @@
 # ranking
-A Stet package that gives entries ranks, percentiles and tiers when some of them tie. You pass your entries and a comparison, and get back a list with an answer for each entry, at the same index. Your list isn't moved or copied.
+A Stet package that gives entries ranks, percentiles, tiers and prizes when some of them tie. You pass your entries and a comparison, and get back a list with an answer for each entry, at the same index. Your list isn't moved or copied.
 
 Add it to a program with `stet add PATH_TO_THIS_FOLDER local/ranking`.
 
@@ -66,12 +66,58 @@ The comparison has to be *consistent*: it puts the rankable entries of each grou
 
 **A newcomer** gets the answer that it would have if it alone were added after the last entry.
 
+## Prizes and points
+`prizes` shares out a list of whole amounts, such as cents or points, first place first. Places past its end are worth 0.
+
+```stet
+import local/ranking { Comparison, lower_wins }
+
+data Golfer { name: Text, strokes: Int?, is_pro: Bool = true }
+
+fn fewer(a: Golfer, b: Golfer) -> Comparison { lower_wins(a.strokes, b.strokes) }
+
+const purse: List<Int> = [1000, 601, 400, 200]
+
+fn main() {
+  golfers = [
+    Golfer { name: "Ada", strokes: 68, is_pro: false },
+    Golfer { name: "Ben", strokes: 70 },
+    Golfer { name: "Cleo", strokes: none },
+    Golfer { name: "Dev", strokes: 70 },
+    Golfer { name: "Emi", strokes: 72 },
+  ]
+
+  payout = ranking.prizes(golfers, fewer, _ => purse, :equal, is_eligible: it => it.is_pro)
+  for index, amount in payout.amounts {
+    if amount is some(won) { Console.print("{golfers[index].name} {won}") }
+  }
+
+  for unpaid in payout.unpaid { Console.print("{unpaid.amount} unpaid") }
+}
+```
+
+That prints Ada 0, Ben 800, Dev 800, Emi 400, and 201 unpaid. Cleo is unrankable, so her amount is none.
+
+**A tie** pools the prizes of the places that it covers, and each of its entries gets an equal share, rounded down. Under `:equal`, the odd units stay unpaid. Under `:spread`, they go one each to the tie's earliest eligible entries in your list, so Ben would get 801. Prizes for places that nobody reaches stay unpaid.
+
+**An ineligible entry** gets 0, takes up no prize place and has no share in a tie. Without `is_eligible`, everyone is eligible. It's only asked about rankable entries.
+
+**Each group pays from a whole list of its own.** The third argument is given a group's key, and returns its list, as in `ranking.prizes(runners, faster, class => if class == "junior" { [30, 15] } else { [100, 60] }, :equal, group: it => it.class)`. It's only asked about groups that have a rankable entry. `payout.unpaid` has each such group's `key` and the `amount` that's left, even if that's 0, in the order of their first rankable entries.
+
+**A bad list** has an amount that's negative, is more than the one before it, or takes the total past 10^18. It fails the whole call with `BadPrizeList`, whose `place` is the first at fault, counting from 1, even if nobody reaches it. An empty list is fine.
+
+**To tell newcomers what they'd get,** call `ranking.newcomer_prizes(golfers, [you], fewer, _ => purse, :equal, is_eligible: it => it.is_pro)`, which gives `[667]` if you're a professional with 70. It only looks at the groups that rankable newcomers join, and at their lists.
+
+Both calls refuse an inconsistent comparison just when ranking the same entries or newcomers would. So ineligible entries are checked too, and count towards the 64.
+
 ## What it costs
 A call sorts once, and then each newcomer takes a binary search. Ranking a million entries takes about half a second.
 
 Trying every pair of n entries takes n × (n − 1) more comparisons, which is 4,032 for a group of 64. With Int scores, that about doubles the time to rank such a group. A newcomer to a small group takes two more comparisons for each entry there.
 
 `check_consistent` pays that for every group. With Int scores, one group of 10,000 takes about 0.1 s, and one of 100,000 about 14 s. Its memory only grows in step with the number of entries.
+
+Sharing out prizes takes about as long as ranking, however large the ties, and a newcomer to a large group still only takes a binary search. On top of that, each group's list is fetched and checked to its end, once in a call, even if other groups have the same list. Ten million prizes add about 0.02 s.
 
 ## What's proved
 These hold for any grouping, and any comparison that's consistent within each group. proved.stet checks them with entries that carry their own table of results, which can stand for any comparison.
@@ -87,28 +133,36 @@ These hold for any grouping, and any comparison that's consistent within each gr
 - A newcomer is told the rank that `ranks` gives it once it's added, and its standing counts exactly the better, equal and worse entries of its group. That needs each newcomer's group to stay consistent with it added. Groups that no newcomer joins needn't be consistent.
 - Given a valid tier count, none of those six calls panics, and nor does `check_consistent`, even if the comparison is inconsistent.
 - `standings` and `newcomer_standings`, which the other four go through, only ask `group` about rankable entries. The same goes for `check_consistent`.
+- Given good lists, `prizes` doesn't fail, and each entry gets just the share that the rules above give it, counting only the eligible, rankable entries of its own group.
+- Among a group's eligible entries, a better one is never paid less than a worse one. Equal ones are paid the same under `:equal`, and within one unit under `:spread`.
+- Given good lists, `newcomer_prizes` doesn't fail, and tells a newcomer the amount that `prizes` gives it once it's added. That too needs each newcomer's group to stay consistent with it added.
 - `lower_wins` and `higher_wins` are consistent on Ints and F64s, including missing ones and NaNs, and point the way that their names say. A missing score or a NaN is unrankable, and no other is.
 
 These hold whether or not the comparison is consistent:
-- `ranks`, `percentiles`, `tiers` and `standings` fail if a group of up to 64 is inconsistent.
+- `ranks`, `percentiles`, `tiers`, `standings` and `prizes` fail if a group of up to 64 is inconsistent.
 - If `ranks` answers, then in each group of up to 64, a better entry ranks ahead of a worse one, and equal entries get equal ranks, except under ordinal. That's so even if a larger group hides a contradiction.
-- `newcomer_ranks` and `newcomer_standings` fail if a newcomer's group, with it alone added, has up to 64 and is inconsistent.
+- `newcomer_ranks`, `newcomer_standings` and `newcomer_prizes` fail if a newcomer's group, with it alone added, has up to 64 and is inconsistent.
 - `check_consistent` passes exactly if every group is consistent, so all of the first list then holds of those entries.
-- When `standings` or `check_consistent` fails, it names rankable entries of one inconsistent group.
+- When `standings`, `prizes` or `check_consistent` refuses a comparison, it names rankable entries of one inconsistent group.
+- If `prizes` answers, it says what's unpaid in each group that has a rankable entry. That and what's paid there add up to exactly the list's total, and none of those amounts is negative.
+- `prizes` fails if a rankable entry's group has a bad list, and `newcomer_prizes` if a rankable newcomer's has. A `BadPrizeList` always gives the first place at fault in such a list.
+- Those two calls never panic, answer none for exactly the unrankable entries or newcomers, and only ask `is_eligible` about rankable ones.
 
 The proofs stop in these places:
-- They take it that your comparison and `group` give the same answer each time, have no effects, and don't panic themselves. So the package's indexes are still checked at run time.
-- If a group of more than 64 is inconsistent and the call isn't refused, all that's proved of that group's answers is that exactly the unrankable entries get none. The same goes for all of that call's percentiles, tiers and newcomers.
+- They take it that your comparison, `group`, prize lists and `is_eligible` give the same answer each time, have no effects, and don't panic themselves. So the package's indexes are still checked at run time.
+- If a group of more than 64 is inconsistent and the call isn't refused, all that's proved of that group's answers is that exactly the unrankable entries get none. The same goes for all of that call's percentiles, tiers and newcomers. Its prizes are still proved to add up.
 
 ## What's only tested
 - What the quick checks refuse in a group of more than 64. Each check has a case that it alone catches.
 - That a refusal of newcomers names rankable entries or newcomers of one inconsistent group.
+- That in a group of more than 64, the two calls for prizes refuse just what ranking does, and that at any size they give the same indexes as ranking.
+- That `payout.unpaid` has each group once, in order, and no others. That only the lists which are needed are asked for, once each, and that `newcomer_prizes` only asks who's eligible in the groups that newcomers join.
 - How many comparisons it takes to try every pair.
 - That in a large group, near misses, as in "within one is a tie", are either refused or ranked without parting equal scores or putting a better one behind. That's only tried on every list of up to five scores from 0 to 4, followed by 65 that are far apart, with competition ranks. Ordinal ranks and `:split` can put a better score behind inside such a tie.
 - That in a large group, a newcomer is refused if it makes a chain of near misses out of distinct scores. That's tried with up to four such scores. A repeated score can hide the chain.
 - That a comparison which answers at random causes no panic.
 - That the comparison is never asked about entries of two groups.
 - That any other whole percentile, such as 7, has no rounding error.
-- The defaults for `group` and the percentile rule, `lower_wins` and `higher_wins` on tuples, and how a rank prints.
+- The defaults for `group`, `is_eligible` and the percentile rule, `lower_wins` and `higher_wins` on tuples, and how a rank prints.
 
-The tests also compare standings with a plain model that counts, and test/large.stet ranks a million entries.
+The tests also compare standings and prizes with plain models, and test/large.stet ranks and pays a million entries.
