@@ -150,7 +150,7 @@ These hold whether or not the comparison is consistent:
 
 The proofs stop in these places:
 - They take it that your comparison, `group`, prize lists and `is_eligible` give the same answer each time, have no effects, and don't panic themselves. So the package's indexes are still checked at run time.
-- If a group of more than 64 is inconsistent and the call isn't refused, all that's proved of that group's answers is that exactly the unrankable entries get none. The same goes for all of that call's percentiles, tiers and newcomers. Its prizes are still proved to add up.
+- If a group of more than 64 is inconsistent and the call isn't refused, all that's proved of that group's answers is that exactly the unrankable entries get none, and that its prizes add up with none negative. Only the first is proved of that call's percentiles, tiers and newcomers.
 
 ## What's only tested
 - What the quick checks refuse in a group of more than 64. Each check has a case that it alone catches.

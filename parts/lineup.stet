@@ -36,7 +36,6 @@ fn checked_lineup<Entry>(
   }
 
   lineup = line_up(entries, members, compare)
-  proof same_members_have_one_order(entries, members, lineup.order, compare)
   if is_small_group(group_size) { lineup.check_every_pair(entries, compare) }
   lineup
 }

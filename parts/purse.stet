@@ -74,11 +74,6 @@ fn checked_total(prize_list: [Int]) -> Int fails BadPrizeList {
 
   var total = 0
   for at, amount in prize_list {
-    invariant total == prize_list[..at].sum() and total >= 0
-    invariant every done in 0..at {
-      prize_list[done] >= 0 and not is_bad_at(prize_list, done + 1)
-    }
-
     if amount < 0 or (at > 0 and amount > prize_list[at - 1]) or amount > max_prize_total - total {
       fail BadPrizeList { place: at + 1 }
     }
@@ -99,7 +94,6 @@ fn running_totals(amounts: [Int]) -> List<Int> {
 
   var totals = List.filled(amounts.size + 1, 0)
   for at, amount in amounts {
-    invariant totals.size == amounts.size + 1
     invariant every count in 0..at + 1 { totals[count] == amounts[..count].sum() }
 
     totals[at + 1] = totals[at] + amount
@@ -121,14 +115,7 @@ fn places_taken<Entry>(
   claim counts_the_eligible(result, entries, order, is_eligible)
 
   var taken = List.filled(order.size + 1, 0)
-  for at, index in order {
-    invariant taken.size == order.size + 1 and are_running_counts(taken[..at + 1], at)
-    invariant every done in 0..at + 1 {
-      taken[done] == order[..done].count(other => is_eligible_at(entries, other, is_eligible))
-    }
-
-    taken[at + 1] = taken[at] + Int(is_eligible(entries[index]))
-  }
+  for at, index in order { taken[at + 1] = taken[at] + Int(is_eligible(entries[index])) }
 
   taken
 }
@@ -177,29 +164,19 @@ fn Purse.pay(self, lineup: Lineup, odd_units: OddUnitRule, edit amounts: [Int?])
   var unpaid = @total
   for tie in 0..lineup.bounds.size - 1 {
     invariant unpaid >= @total - @total_up_to(@taken_before(lineup.bounds[tie]))
-    invariant every done in 0..lineup.bounds[tie] { amounts[order[done]] is not none }
-    invariant if is_distinct {
-      accounts_for(@total, amounts, order[..lineup.bounds[tie]], unpaid)
-    }
-
-    invariant if is_distinct { @has_paid(lineup, amounts, lineup.bounds[tie], odd_units) }
 
     start = lineup.bounds[tie]
     end = lineup.bounds[tie + 1]
-    proof tie_spends_only_its_pool(self, order.size, end - 1, start, end, odd_units)
     for at in start..end {
       invariant unpaid >= @total - @spent_before(at, start, end)
-      invariant every done in 0..at { amounts[order[done]] is not none }
       invariant if is_distinct { accounts_for(@total, amounts, order[..at], unpaid) }
 
       invariant if is_distinct { @has_paid(lineup, amounts, at, odd_units) }
 
-      spec before = amounts
       proof tie_spends_only_its_pool(self, order.size, at, start, end, odd_units)
       amount = @amount_at(at, start, end, odd_units)
       amounts[lineup.order[at]] = amount
       unpaid -= amount
-      proof if is_distinct { same_amounts_have_one_sum(before, amounts, order[..at]) }
     }
   }
 

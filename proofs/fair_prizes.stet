@@ -12,8 +12,6 @@ proof fn prizes_never_rise(list: [Int], early: Int, late: Int) {
   decreases late
   claim prize_after(list, early) >= prize_after(list, late) >= 0
 
-  prove not is_bad_at(list, late + 1)
-
   if early < late { prizes_never_rise(list, early, late - 1) }
 }
 
@@ -24,13 +22,7 @@ proof fn pool_is_bounded(list: [Int], ahead: Int, size: Int, low: Int, high: Int
   decreases size
   claim low * size <= worth_of(list, ahead + size) - worth_of(list, ahead) <= high * size
 
-  last = ahead + size - 1
-  prove worth_of(list, last + 1) == worth_of(list, last) + prize_after(list, last)
-  prizes_never_rise(list, ahead, last)
-  if size > 1 {
-    prizes_never_rise(list, last - 1, last)
-    pool_is_bounded(list, ahead, size - 1, low, high)
-  }
+  if size > 1 { pool_is_bounded(list, ahead, size - 1, low, high) }
 }
 
 // Neither rounding down nor an odd unit takes a share outside the prizes that were pooled.
@@ -78,8 +70,6 @@ pub proof fn due_prizes_are_fair<Entry: Exact>(
   j_ahead = count_that_are(:better, entries, contenders, entries[j], compare)
   i_size = count_that_are(:tied, entries, contenders, entries[i], compare)
   j_size = count_that_are(:tied, entries, contenders, entries[j], compare)
-  prove contenders.has(i) and contenders.has(j)
-  prove i_size >= 1 and j_size >= 1
   if between(entries, i, j, compare) == :better {
     // All of i's places come before j's, so the least of its prizes is at least the most of j's.
     prove every other in contenders {
@@ -87,7 +77,7 @@ pub proof fn due_prizes_are_fair<Entry: Exact>(
         or versus(entries, other, entries[j], compare) == :better
     }
 
-    prove i_ahead + i_size <= j_ahead
+    // Then i gets at least the least of its prizes.
     share_is_bounded(
       list,
       i_ahead,
@@ -95,6 +85,8 @@ pub proof fn due_prizes_are_fair<Entry: Exact>(
       count_tied_before(i, entries, contenders, entries[i], compare),
       odd_units,
     )
+
+    // And j gets no more than the most of its own.
     share_is_bounded(
       list,
       j_ahead,

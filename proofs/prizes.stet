@@ -53,7 +53,6 @@ proof fn contenders_in_span<Entry: Exact>(
 
   claim contenders_among(entries, members, is_eligible).count(passes) == purse.eligible_in(from, to)
 
-  permutation_filter(order, members, index => is_eligible_at(entries, index, is_eligible))
   count_of_filtered_span(
     order,
     index => is_eligible_at(entries, index, is_eligible),
@@ -186,9 +185,6 @@ proof fn paid_amounts_are_due<Entry: Exact>(
         is_eligible,
       )
       prove paid_to(amounts, index) == purse.due_at(at, start, end, odd_units)
-      prove purse.eligible_in(at, at + 1) == Int(is_eligible_at(entries, index, is_eligible))
-      prove purse.pool_of(start, end)
-        == worth_of(list, purse.taken_before(end)) - worth_of(list, purse.taken_before(start))
     }
   }
 }

@@ -68,15 +68,6 @@ spec fn first_shares(pool: Int, size: Int, count: Int) -> Int {
   if size < 1 { 0 } else { count * (pool / size) + min(count, pool % size) }
 }
 
-proof fn shares_fit_the_pool(pool: Int, size: Int, count: Int, odd_units: OddUnitRule) {
-  require pool >= 0, 0 <= count <= size
-  claim first_shares(pool, size, 0) == 0
-  claim first_shares(pool, size, count) <= pool
-  claim 0
-    <= share_of(pool, size, count, odd_units)
-    <= first_shares(pool, size, count + 1) - first_shares(pool, size, count)
-}
-
 proof fn tie_spends_only_its_pool(
   purse: Purse,
   size: Int,
@@ -94,20 +85,6 @@ proof fn tie_spends_only_its_pool(
   claim purse.spent_before(at + 1, start, end)
     <= purse.total_up_to(purse.taken_before(end))
     <= purse.total
-
-  pool = purse.pool_of(start, end)
-  shares_fit_the_pool(pool, purse.eligible_in(start, end), purse.eligible_in(start, at), odd_units)
-  shares_fit_the_pool(
-    pool,
-    purse.eligible_in(start, end),
-    purse.eligible_in(start, at + 1),
-    odd_units,
-  )
-}
-
-proof fn same_amounts_have_one_sum(before: [Int?], after: [Int?], members: [Int]) {
-  require every index in members { paid_to(after, index) == paid_to(before, index) }
-  claim members.sum(index => paid_to(after, index)) == members.sum(index => paid_to(before, index))
 }
 
 // Paying one group leaves another's account as it was.
@@ -131,6 +108,4 @@ proof fn other_account_is_kept<Entry: Exact, Group: Key>(
   }
 
   claim accounts_for(total, after, members, unpaid)
-
-  same_amounts_have_one_sum(before, after, members)
 }
