@@ -1,7 +1,7 @@
 # Notes
 
 ## Open questions
-None.
+**Who should give way when rounding to the coin would pay a tie less than a worse entry?** The ticket "Round a tie's shares to the smallest coin" rounds a tie's shares down, and pays an entry that ties with nobody as listed. So if the scores 1, 1, 2 play for 19, 18, 17 with a coin of 10, it gives 10, 10, 17, which breaks rule 13. The ticket doesn't lift that rule, so it's kept: there the tie is only rounded down as far as that worse entry's prize, which gives 17, 17, 17. That isn't a multiple of the coin, but it's a sum that has to be handed over anyway, and nobody gets less than was advertised. The other ways are to cut the worse entry's prize, to 10, 10, 10, or to drop rule 13 for coins. It never comes up if every prize is a multiple of the coin.
 
 ## Rules that must always hold
 These hold for any comparison that's consistent within each group.
@@ -23,7 +23,7 @@ These hold for any comparison that gives the same answer each time.
 These hold for any comparison that's consistent within each group, and good prize lists.
 
 12. In each group, what's paid and what's unpaid add up to exactly its list's total, and none of those amounts is negative.
-13. Among a group's eligible entries, a better one is never paid less than a worse one. Equal ones are paid the same under `:equal`, and within one unit under `:spread`.
+13. Among a group's eligible entries, a better one is never paid less than a worse one. Equal ones are paid the same under `:equal` and `:coin`, and within one unit under `:spread`.
 14. A newcomer is told the amount that it would really get.
 
 ## Other rules
@@ -33,4 +33,4 @@ These hold for any comparison that's consistent within each group, and good priz
 - An inconsistent comparison that's noticed fails the whole call, even if only one group shows it. For newcomers, only the groups that they join are looked at.
 - If a newcomer's group is inconsistent and has more than 64 rankable entries with it added, the newcomer may be refused though `ranks` would take it, or the other way round.
 - A group's prize list is asked for once in a call, and is checked even if none of its entries or newcomers is eligible.
-- A newcomer is the last of its tie, so it never gets an odd unit, and is told the same under both rules.
+- A newcomer is the last of its tie, so it never gets an odd unit, and is told the same under `:equal` and `:spread`.
