@@ -34,6 +34,7 @@ pub spec fn accounts_for(total: Int, amounts: [Int?], members: [Int], unpaid: In
 pub spec fn share_of(pool: Int, size: Int, earlier: Int, odd_units: OddUnitRule) -> Int {
   opaque
   if size < 1 { return 0 }
+  if odd_units is :coin(coin) and size > 1 { return pool / size - pool / size % coin }
   if odd_units == :spread and earlier < pool % size { pool / size + 1 } else { pool / size }
 }
 

@@ -2,10 +2,14 @@
 
 part of ranking
 
+// The smallest amount that can be handed over, in the prize list's units.
+pub type Coin = Int where it >= 1
+
 // What happens to the units that are left when a tie's pool doesn't divide evenly.
 pub type OddUnitRule =
-  | equal   // They stay unpaid.
-  | spread  // They go one each to the tie's earliest eligible entries.
+  | equal       // They stay unpaid.
+  | spread      // They go one each to the tie's earliest eligible entries.
+  | coin(Coin)  // They stay unpaid, as does whatever part of a share won't make a whole coin.
 
 pub data Payout<Group> {
   // Each entry's amount, at its index. It's none for an unrankable entry.
@@ -138,6 +142,7 @@ fn Purse.share(self, ahead: Int, size: Int, earlier: Int, odd_units: OddUnitRule
   match odd_units {
     :equal => pool / size
     :spread => pool / size + Int(earlier < pool % size)
+    :coin(coin) => if size == 1 { pool } else { pool / size / coin * coin }
   }
 }
 

@@ -12,7 +12,7 @@ fn main() {
   for tie_size in [1, 1000, size] { check_ties(scores, tie_size) }
   for groups in [100, size / 64, size] { check_groups(scores, groups) }
   check_newcomers(scores)
-  for odd_units in OddUnitRule.all { check_one_pool(odd_units) }
+  for odd_units in [OddUnitRule.equal, :spread] { check_one_pool(odd_units) }
   for groups in [1, size / 64, size] { check_prizes_in_groups(scores, groups) }
 
   // This does try every pair, so it gets fewer entries. Trying every triple would never finish.

@@ -2,6 +2,7 @@
 // any size by `check_consistent`.
 
 import ranking { Comparison, InconsistentComparison, higher_wins, lower_wins }
+import ./golf
 
 table Team | points: Int {
   a        | 6
@@ -184,7 +185,7 @@ test "a small group's own pairs are tried once, however many newcomers join it" 
 
 test "a circle of wins gets no prizes, even if one of its teams is ineligible" {
   guest: Team = each(:c, :d)
-  odd_units = each(ranking.OddUnitRule.all)
+  odd_units = each(golf.rules)
   expect ranking.prizes(
     [Team.a, :b, :c],
     league,

@@ -1,6 +1,6 @@
 // Golfers for the tests of prizes. Lower scores win, and only professionals are eligible.
 
-import ranking { Comparison, lower_wins }
+import ranking { Comparison, OddUnitRule, lower_wins }
 
 pub data Golfer { score: Int?, class: Text, is_pro: Bool }
 
@@ -13,6 +13,21 @@ pub fn amateur(score: Int?, class: Str = "open") -> Golfer {
 pub fn pros(scores: [Int?]) -> List<Golfer> { scores.map(score => pro(score)) }
 
 pub fn lower(a: Golfer, b: Golfer) -> Comparison { lower_wins(a.score, b.score) }
+
+// The rules that pay out single units.
+pub const unit_rules: List<OddUnitRule> = [:equal, :spread, :coin(1)]
+
+pub const rules: List<OddUnitRule> = unit_rules + [:coin(10)]
+
+// Returns the amounts, and what each group leaves unpaid.
+pub fn share_out(
+  golfers: [Golfer],
+  list: [Int],
+  odd_units: OddUnitRule,
+) -> (List<Int?>, List<Int>) {
+  payout = ranking.prizes(golfers, lower, _ => list, odd_units, is_eligible: it => it.is_pro)
+  (payout.amounts, payout.unpaid.map(it => it.amount))
+}
 
 pub const club: List<Golfer> = [
   pro(none, "veteran"),

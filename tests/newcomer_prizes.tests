@@ -1,9 +1,9 @@
-import ranking { BadPrizeList, OddUnitRule }
-import ./golf { Golfer, amateur, class_prizes, club, lower, pro, pros }
+import ranking { BadPrizeList }
+import ./golf { Golfer, amateur, class_prizes, club, lower, pro, pros, unit_rules }
 
-// The test that calls this runs once for each rule.
+// The test that calls this runs once for each rule that pays out single units.
 fn would_get(golfers: [Golfer], newcomers: [Golfer], lists: fn(Text) -> List<Int>) -> List<Int?> {
-  rule = each(OddUnitRule.all)
+  rule = each(unit_rules)
   ranking.newcomer_prizes(golfers, newcomers, lower, lists, rule, it => it.class, it => it.is_pro)
 }
 

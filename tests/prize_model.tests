@@ -21,6 +21,8 @@ fn amount_due(racers: [Racer], index: Size, list: [Int], odd_units: OddUnitRule)
 
   tie = List.filled_by(racers.size, other => other).filter(other => racers[other] == racer)
   even = pool / tie.size
+  if odd_units is :coin(coin) and tie.size >= 2 { return even - even % coin }
+
   lucky = tie.first_items(pool - even * tie.size)
   if odd_units == :spread and lucky.has(index) { even + 1 } else { even }
 }
@@ -131,7 +133,33 @@ test "they do in a crowd too, whether the lists are shorter than the groups or l
   var rng = random.new(seed)
   racers = crowd(each(30, 400), edit rng)
   lists = draw_lists(seed, racers.size / 2)
-  odd_units = each(OddUnitRule.all)
+  odd_units: OddUnitRule = each(:equal, :spread, :coin(2), :coin(100), :coin(10.pow(15)))
   expect_amounts_due(racers, lists, odd_units)
   expect_newcomers_told_their_due(racers, crowd(40, edit rng), lists, odd_units)
+}
+
+test "a coin of 1 pays what `equal` does" (racers: List<Racer>, newcomers: List<Racer>, seed: u64) {
+  lists = draw_lists(seed, 6)
+  answers = [OddUnitRule.equal, :coin(1)].map(
+    rule => (
+      ranking.prizes(
+        racers,
+        faster,
+        heat => lists[heat],
+        rule,
+        it => it.heat,
+        it => not it.is_guest,
+      ),
+      ranking.newcomer_prizes(
+        racers,
+        newcomers,
+        faster,
+        heat => lists[heat],
+        rule,
+        it => it.heat,
+        it => not it.is_guest,
+      ),
+    )
+  )
+  expect answers[0] == answers[1]
 }

@@ -1,10 +1,6 @@
-import ranking { BadPrizeList, OddUnitRule, Unpaid }
-import ./golf { Golfer, amateur, class_prizes, club, lower, pro, pros }
-
-// Returns the amounts, and what each group leaves unpaid.
-fn share_out(golfers: [Golfer], list: [Int], odd_units: OddUnitRule) -> (List<Int?>, List<Int>) {
-  payout = ranking.prizes(golfers, lower, _ => list, odd_units, is_eligible: it => it.is_pro)
-  (payout.amounts, payout.unpaid.map(it => it.amount))
+import ranking { BadPrizeList, Unpaid }
+import ./golf {
+  Golfer, amateur, class_prizes, club, lower, pro, pros, rules, share_out, unit_rules,
 }
 
 test "those who tie pool their places' prizes" {
@@ -18,11 +14,11 @@ test "places past the end of the list are worth 0" {
   golfers = pros([1, 2, 2, 2, 3])
   expect share_out(golfers, [100, 50], :equal) == ([100, 16, 16, 16, 0], [2])
   expect share_out(golfers, [100, 50], :spread) == ([100, 17, 17, 16, 0], [0])
-  expect share_out(golfers, [], each(OddUnitRule.all)) == ([0, 0, 0, 0, 0], [0])
+  expect share_out(golfers, [], each(rules)) == ([0, 0, 0, 0, 0], [0])
 }
 
 test "with no rankable entries, there are no groups" {
-  odd_units = each(OddUnitRule.all)
+  odd_units = each(rules)
   expect share_out([], [100, 50], odd_units) == ([], [])
   expect share_out([pro(none)], [-1], odd_units) == ([none], [])
 }
@@ -50,8 +46,7 @@ const limit = 10.pow(18)
 
 fn expect_bad_at(place: Size, list: [Int]) {
   golfers: List<Golfer> = each(pros([5, 5, 5]), [amateur(5)])
-  expect share_out(golfers, list, each(OddUnitRule.all)) fails BadPrizeList(bad)
-    and bad.place == place
+  expect share_out(golfers, list, each(rules)) fails BadPrizeList(bad) and bad.place == place
 }
 
 test "a list that rises is bad, even at a place that nobody reaches" {
@@ -73,7 +68,7 @@ test "a list whose total passes 10^18 is bad" {
 test "a good list may repeat an amount, end in 0 or add up to 10^18" {
   golfers = pros([5, 5, 5])
   third = 333_333_333_333_333_333
-  expect share_out(golfers, [7, 7, 7, 0], each(OddUnitRule.all)) == ([7, 7, 7], [0])
+  expect share_out(golfers, [7, 7, 7, 0], each(unit_rules)) == ([7, 7, 7], [0])
   expect share_out(golfers, [limit], :equal) == ([third, third, third], [1])
   expect share_out(golfers, [limit, 0], :spread) == ([third + 1, third, third], [0])
 }

@@ -1,0 +1,70 @@
+import ranking { Coin }
+import ./golf { Golfer, amateur, lower, pro, pros, share_out }
+
+fn would_get(golfers: [Golfer], newcomers: [Golfer], list: [Int], coin: Coin) -> List<Int?> {
+  ranking.newcomer_prizes(
+    golfers,
+    newcomers,
+    lower,
+    _ => list,
+    :coin(coin),
+    is_eligible: it => it.is_pro,
+  )
+}
+
+test "a tie's shares are rounded down to the coin, and anyone else is paid as listed" {
+  golfers = pros([70, 68, 70, none, 72, 75])
+  list = [1005, 600, 431, 203]
+  expect share_out(golfers, list, :coin(10)) == ([510, 1005, 510, none, 203, 0], [11])
+  expect share_out(golfers, list, :coin(1)) == ([515, 1005, 515, none, 203, 0], [1])
+}
+
+test "a share of less than a coin stays unpaid" {
+  golfers = pros([1, 2, 2, 2, 3])
+  expect share_out(golfers, [100, 50], :coin(5)) == ([100, 15, 15, 15, 0], [5])
+  expect share_out(golfers, [100, 50], :coin(20)) == ([100, 0, 0, 0, 0], [50])
+}
+
+test "an entry that only ties with ineligible ones is paid as listed" {
+  golfers = [amateur(68), amateur(70), pro(70), pro(72), pro(72)]
+  expect share_out(golfers, [1001, 651, 400, 200], :coin(100)) == ([0, 0, 1001, 500, 500], [251])
+}
+
+test "what's cut off counts in its own group's unpaid amount" {
+  golfers = [
+    pro(75, "junior"),
+    pro(61, "adult"),
+    pro(75, "junior"),
+    pro(58, "adult"),
+    pro(61, "adult"),
+  ]
+  payout = ranking.prizes(
+    golfers,
+    lower,
+    class => if class == "junior" { [51] } else { [505, 300, 125] },
+    :coin(10),
+    group: it => it.class,
+  )
+  expect payout.amounts == [20, 210, 20, 505, 210]
+  expect payout.unpaid.map(it => "{it.key} {it.amount}") == ["junior 11", "adult 5"]
+}
+
+test "a newcomer's amount is only rounded if it would tie" {
+  golfers = pros([70, 68, 70, none, 72, 75])
+  newcomers = pros([67, 68, 70, 71, 72]) + [amateur(60), pro(none)]
+  expect would_get(golfers, newcomers, [1005, 600, 431, 203], 10)
+    == [1005, 800, 410, 203, 100, 0, none]
+}
+
+test "a coin may be as large as the largest prize, or larger" {
+  golfers = pros([5, 5, 5])
+  limit = 10.pow(18)
+  third = 333_333_333_333_333_000
+  expect share_out(golfers, [limit], :coin(1000)) == ([third, third, third], [1000])
+  expect share_out(golfers, [limit], :coin(each(limit, Int.max_value()))) == ([0, 0, 0], [limit])
+}
+
+test "a coin is at least 1" {
+  expect Coin.of(each(0, -5)) is none
+  expect Coin.of(1) == 1
+}
