@@ -332,7 +332,7 @@ pub fn prizes<Entry, Group: Key + Copy>(
     proof members_are_listed(entries, key, compare, group)
     lineup = checked_lineup(entries, members, members.size, compare)
     prove is_member(entries, members[0], key, compare, group)
-    purse = Purse.new(prize_list(key), entries, lineup.order, is_eligible)
+    purse = Purse.new(prize_list(key), entries, lineup, odd_units, is_eligible)
     amount = purse.pay(lineup, odd_units, edit amounts)
     prove every index in 0..entries.size {
       lineup.order.has(index) == is_member(entries, index, key, compare, group)
@@ -466,7 +466,7 @@ pub fn newcomer_prizes<Entry, Group: Key + Copy>(
     contest = contests.get_or_insert_by(key, () => {
       members: [Int] = groups.get(key) else []
       lineup = checked_lineup(entries, members, members.size + 1, compare)
-      purse = Purse.new(prize_list(key), entries, lineup.order, is_eligible)
+      purse = Purse.new(prize_list(key), entries, lineup, odd_units, is_eligible)
       Contest { lineup, purse }
     })
 

@@ -7,9 +7,11 @@ pub type Coin = Int where it >= 1
 
 // What happens to the units that are left when a tie's pool doesn't divide evenly.
 pub type OddUnitRule =
-  | equal       // They stay unpaid.
-  | spread      // They go one each to the tie's earliest eligible entries.
-  | coin(Coin)  // They stay unpaid, as does whatever part of a share won't make a whole coin.
+  | equal   // They stay unpaid.
+  | spread  // They go one each to the tie's earliest eligible entries.
+  // A tie's shares are rounded down to a multiple of the coin, but never below the prize of a worse
+  // entry that ties with no other. Such an entry is paid as listed. What's cut off stays unpaid.
+  | coin(Coin)
 
 pub data Payout<Group> {
   // Each entry's amount, at its index. It's none for an unrankable entry.
@@ -33,7 +35,7 @@ BadPrizeList is Shown {
 
 const max_prize_total = 1_000_000_000_000_000_000
 
-// Both lists are running totals, so that a tie's pool takes no pass over the tie or its prizes.
+// The lists are worked out ahead, so that a share takes no pass over the lineup or its prizes.
 type Purse {
   // What the whole prize list adds up to.
   total: Int,
@@ -41,15 +43,22 @@ type Purse {
   totals: List<Int>,
   // taken[n] is how many prize places the lineup's first n entries take up.
   taken: List<Int>,
+  // An eligible entry is *lone* if it ties with no other eligible one. If a tie ends at position n,
+  // next_lone[n] is how many prize places come before the first lone entry behind it. Only `coin`
+  // needs this, so it's empty under the other rules.
+  next_lone: List<Int?>,
 }
 
 fn Purse.new<Entry>(
   prize_list: [Int],
   entries: [Entry],
-  order: [Int],
+  lineup: Lineup,
+  odd_units: OddUnitRule,
   is_eligible: fn(Entry) -> Bool,
 ) -> Purse fails BadPrizeList {
-  proved require are_indexes(order, entries.size)
+  spec order = lineup.order
+
+  proved require lineup.is_in_range(entries.size)
 
   claim succeeds == is_good_list(prize_list)
   claim if fails BadPrizeList { place } { is_first_bad_at(prize_list, place) }
@@ -62,11 +71,16 @@ fn Purse.new<Entry>(
     counts_the_eligible(result.taken, entries, order, is_eligible)
   }
 
-  Purse {
-    total: checked_total(prize_list),
-    totals: running_totals(prize_list.first_items(order.size + 1)),
-    taken: places_taken(entries, order, is_eligible),
+  total = checked_total(prize_list)
+  totals = running_totals(prize_list.first_items(lineup.order.size + 1))
+  taken = places_taken(entries, lineup.order, is_eligible)
+  next_lone: List<Int?> = if odd_units is :coin(_) {
+    next_lone_places(lineup.bounds, taken)
+  } else {
+    []
   }
+
+  Purse { total, totals, taken, next_lone }
 }
 
 fn checked_total(prize_list: [Int]) -> Int fails BadPrizeList {
@@ -124,6 +138,17 @@ fn places_taken<Entry>(
   taken
 }
 
+fn next_lone_places(bounds: [Int], taken: [Int]) -> List<Int?> {
+  var next_lone = List<Int?>.filled(taken.size, none)
+  for tie in reverse 0..bounds.size - 1 {
+    start = bounds[tie]
+    end = bounds[tie + 1]
+    next_lone[start] = if taken[end] - taken[start] == 1 { taken[start] } else { next_lone[end] }
+  }
+
+  next_lone
+}
+
 // What the first `count` places are worth. Those past the end of the list add nothing.
 fn Purse.worth(self, count: Int) -> Int { @totals[min(count, @totals.size - 1)] }
 
@@ -143,6 +168,16 @@ fn Purse.share(self, ahead: Int, size: Int, earlier: Int, odd_units: OddUnitRule
     :equal => pool / size
     :spread => pool / size + Int(earlier < pool % size)
     :coin(coin) => if size == 1 { pool } else { pool / size / coin * coin }
+  }
+}
+
+// Returns the least that a share of the tie which ends at this position may be, so that no worse
+// entry is paid more. A newcomer, if one is `added`, moves those entries down a place.
+fn Purse.least_share(self, end: Int, odd_units: OddUnitRule, added: Int) -> Int {
+  if odd_units is :coin(_) and @next_lone[end] is some(ahead) {
+    @worth(ahead + added + 1) - @worth(ahead + added)
+  } else {
+    0
   }
 }
 
@@ -198,7 +233,8 @@ fn Purse.amount_at(self, at: Int, start: Int, end: Int, odd_units: OddUnitRule) 
   if not is_eligible { return 0 }
 
   ahead = @taken[start]
-  @share(ahead, @taken[end] - ahead, @taken[at] - ahead, odd_units)
+  share = @share(ahead, @taken[end] - ahead, @taken[at] - ahead, odd_units)
+  max(share, @least_share(end, odd_units, added: 0))
 }
 
 // What's worked out once for a group, however many newcomers join it.
@@ -211,7 +247,9 @@ fn Purse.share_of_newcomer(self, standing: Standing, odd_units: OddUnitRule) -> 
 
   claim result == @due_on_joining(standing.ahead, standing.ahead + standing.tied_earlier, odd_units)
 
+  end = standing.ahead + standing.tied_earlier
   ahead = @taken[standing.ahead]
-  earlier = @taken[standing.ahead + standing.tied_earlier] - ahead
-  @share(ahead, earlier + 1, earlier, odd_units)
+  earlier = @taken[end] - ahead
+  share = @share(ahead, earlier + 1, earlier, odd_units)
+  max(share, @least_share(end, odd_units, added: 1))
 }

@@ -66,6 +66,7 @@ test "`check_consistent` passes or refuses a comparison that sometimes answers a
 
 test "a comparison and a test of eligibility that answer at random never overspend a purse" {
   size = each(1, 2, 3, 8, 100)
+  odd_units: ranking.OddUnitRule = each(:spread, :coin(60))
   var rng = random.new(1), coin = random.new(2), refused = 0
   for _ in 0..500 {
     scores = List.filled_by(size, _ => rng.below(5))
@@ -74,7 +75,7 @@ test "a comparison and a test of eligibility that answer at random never overspe
         scores,
         (a, b) => mostly_right(a, b, size, edit rng),
         _ => [100, 50, 7],
-        :spread,
+        odd_units,
         is_eligible: _ => coin.below(2) == 0,
       )
       amounts = payout.amounts.filter_map(amount => amount) + payout.unpaid.map(it => it.amount)
@@ -85,7 +86,7 @@ test "a comparison and a test of eligibility that answer at random never overspe
         [0, 2, 9],
         (a, b) => mostly_right(a, b, size, edit rng),
         _ => [100, 50, 7],
-        :spread,
+        odd_units,
         is_eligible: _ => coin.below(2) == 0,
       )
       expect told.size == 3 and told.filter_map(amount => amount).all(amount => 0 <= amount <= 100)

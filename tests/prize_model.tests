@@ -9,19 +9,29 @@ data Racer { heat: Heat, seconds: Seconds?, is_guest: Bool }
 
 fn amount_due(racers: [Racer], index: Size, list: [Int], odd_units: OddUnitRule) -> Int? {
   racer = racers[index]
-  if racer.seconds is none { return none }
+  own_time = try racer.seconds
   if racer.is_guest { return 0 }
 
   times =
     racers.filter(it => it.heat == racer.heat and not it.is_guest).filter_map(it => it.seconds)
   var pool = 0
   for place, time in times.sorted() {
-    if time == racer.seconds { pool += list.get(place) else 0 }
+    if time == own_time { pool += list.get(place) else 0 }
   }
 
   tie = List.filled_by(racers.size, other => other).filter(other => racers[other] == racer)
   even = pool / tie.size
-  if odd_units is :coin(coin) and tie.size >= 2 { return even - even % coin }
+  if odd_units is :coin(coin) and tie.size >= 2 {
+    // Rounding stops short of putting the tie behind anyone slower who's paid as listed.
+    var amount = even - even % coin
+    for place, time in times.sorted() {
+      if time > own_time and times.count(it => it == time) == 1 {
+        amount = max(amount, list.get(place) else 0)
+      }
+    }
+
+    return amount
+  }
 
   lucky = tie.first_items(pool - even * tie.size)
   if odd_units == :spread and lucky.has(index) { even + 1 } else { even }
@@ -162,4 +172,28 @@ test "a coin of 1 pays what `equal` does" (racers: List<Racer>, newcomers: List<
     )
   )
   expect answers[0] == answers[1]
+}
+
+test "under any coin, a faster racer is never paid less, and equal ones are paid the same" (
+  racers: List<Racer>,
+  seed: u64,
+) {
+  lists = draw_lists(seed, 6)
+  coin: ranking.Coin = each(2, 100, 10.pow(17))
+  amounts = ranking.prizes(
+    racers,
+    faster,
+    heat => lists[heat],
+    :coin(coin),
+    it => it.heat,
+    it => not it.is_guest,
+  ).amounts
+  for i, a in racers {
+    for j, b in racers {
+      if a.heat != b.heat or a.is_guest or b.is_guest { continue }
+      (some(a_amount), some(b_amount)) = (amounts[i], amounts[j]) else continue
+      if faster(a, b) == :better { expect a_amount >= b_amount }
+      if faster(a, b) == :tied { expect a_amount == b_amount }
+    }
+  }
 }
