@@ -13,6 +13,8 @@ fn main() {
   for groups in [100, size / 64, size] { check_groups(scores, groups) }
   check_newcomers(scores)
   for odd_units in [OddUnitRule.equal, :spread] { check_one_pool(odd_units) }
+  check_one_pool_in_coins()
+  check_pairs_in_coins()
   for groups in [1, size / 64, size] { check_prizes_in_groups(scores, groups) }
 
   // This does try every pair, so it gets fewer entries. Trying every triple would never finish.
@@ -55,6 +57,30 @@ fn check_one_pool(odd_units: OddUnitRule) {
 
   told = ranking.newcomer_prizes(scores, scores[..100_000], lower, _ => countdown(size), odd_units)
   if told != List.filled(100_000, some(500_000)) { panic("wrong prizes for newcomers") }
+}
+
+fn check_one_pool_in_coins() {
+  scores = List.filled(size, 7)
+  payout = ranking.prizes(scores, lower, _ => countdown(size), :coin(300))
+  if payout.amounts != List.filled(size, some(499_800))
+      or payout.unpaid.map(it => it.amount) != [200_500_000] {
+    panic("wrong prizes in coins")
+  }
+
+  told = ranking.newcomer_prizes(scores, scores[..100_000], lower, _ => countdown(size), :coin(300))
+  if told != List.filled(100_000, some(499_800)) { panic("wrong coins for newcomers") }
+}
+
+// The entries tie in pairs, whose shares would round to 0, and the last one's prize holds them up.
+fn check_pairs_in_coins() {
+  scores = List.filled_by(size + 1, i => i / 2)
+  payout = ranking.prizes(scores, lower, _ => countdown(size + 5), :coin(2 * size))
+  if payout.amounts != List.filled(size + 1, some(5)) { panic("wrong prizes for pairs") }
+
+  newcomers = scores[..100_000]
+  told =
+    ranking.newcomer_prizes(scores, newcomers, lower, _ => countdown(size + 5), :coin(2 * size))
+  if told != List.filled(100_000, some(4)) { panic("wrong prizes for newcomers to pairs") }
 }
 
 fn check_prizes_in_groups(scores: [Int], groups: Divisor) {
