@@ -449,7 +449,7 @@ spec fn are_paid_fairly(
       and match compare(entries[i], entries[j]) {
         :better => a >= b
         :worse => a <= b
-        :tied => if odd_units == :equal { a == b } else { -1 <= a - b <= 1 }
+        :tied => if odd_units == :spread { -1 <= a - b <= 1 } else { a == b }
         :incomparable => false
       }
   }

@@ -13,8 +13,13 @@ pub module
 
 part parts/comparison, parts/definitions, parts/lineup, parts/pairs, parts/prize_definitions
 part parts/purse, parts/standing, parts/tier
-part proofs/counting, proofs/fair_prizes, proofs/lineup, proofs/newcomer, proofs/newcomer_prizes
-part proofs/pairs, proofs/percentile, proofs/prizes, proofs/purse, proofs/tier
+part proofs/coins, proofs/counting, proofs/fair_prizes, proofs/lineup, proofs/newcomer
+part proofs/newcomer_prizes
+part proofs/pairs
+part proofs/percentile
+part proofs/prizes
+part proofs/purse
+part proofs/tier
 
 // Returns each entry's rank.
 pub fn ranks<Entry, Group: Key + Copy>(
@@ -423,6 +428,7 @@ pub fn newcomer_prizes<Entry, Group: Key + Copy>(
   for index, newcomer in newcomers {
     invariant marks_unrankable(amounts, newcomers[..index], compare)
     invariant every _, contest in contests { contest.is_in_range(entries.size) }
+    invariant every _, contest in contests { contest.purse.suits(contest.lineup.bounds, odd_units) }
     invariant if can_be_placed {
       every done in 0..index {
         if amounts[done] is some(told) {

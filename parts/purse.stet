@@ -67,6 +67,7 @@ fn Purse.new<Entry>(
   }
 
   claim if succeeds { result.holds(prize_list) }
+  claim if succeeds { result.suits(lineup.bounds, odd_units) }
   claim if succeeds {
     counts_the_eligible(result.taken, entries, order, is_eligible)
   }
@@ -80,7 +81,9 @@ fn Purse.new<Entry>(
     []
   }
 
-  Purse { total, totals, taken, next_lone }
+  purse = Purse { total, totals, taken, next_lone }
+  proof purse_never_rises(purse, prize_list)
+  purse
 }
 
 fn checked_total(prize_list: [Int]) -> Int fails BadPrizeList {
@@ -139,8 +142,14 @@ fn places_taken<Entry>(
 }
 
 fn next_lone_places(bounds: [Int], taken: [Int]) -> List<Int?> {
+  proved require are_bounds(bounds, taken.size - 1) and are_running_counts(taken, taken.size - 1)
+
+  claim are_next_lone_places(result, bounds, taken, 0)
+
   var next_lone = List<Int?>.filled(taken.size, none)
   for tie in reverse 0..bounds.size - 1 {
+    invariant are_next_lone_places(next_lone, bounds, taken, tie)
+
     start = bounds[tie]
     end = bounds[tie + 1]
     next_lone[start] = if taken[end] - taken[start] == 1 { taken[start] } else { next_lone[end] }
@@ -174,6 +183,11 @@ fn Purse.share(self, ahead: Int, size: Int, earlier: Int, odd_units: OddUnitRule
 // Returns the least that a share of the tie which ends at this position may be, so that no worse
 // entry is paid more. A newcomer, if one is `added`, moves those entries down a place.
 fn Purse.least_share(self, end: Int, odd_units: OddUnitRule, added: Int) -> Int {
+  proved require @is_in_range(@taken.size - 1) and 0 <= end < @taken.size and 0 <= added <= 1
+  proved require @can_round(odd_units)
+
+  claim result == @least_at(end, odd_units, added)
+
   if odd_units is :coin(_) and @next_lone[end] is some(ahead) {
     @worth(ahead + added + 1) - @worth(ahead + added)
   } else {
@@ -187,6 +201,7 @@ fn Purse.pay(self, lineup: Lineup, odd_units: OddUnitRule, edit amounts: [Int?])
   spec is_distinct = order.all_distinct(index => index)
 
   proved require lineup.is_in_range(amounts.size) and @is_in_range(order.size)
+  proved require @can_round(odd_units)
 
   claim amounts.size == (old amounts).size
   claim every index in 0..amounts.size {
@@ -226,6 +241,7 @@ fn Purse.pay(self, lineup: Lineup, odd_units: OddUnitRule, edit amounts: [Int?])
 // Returns the amount for this position of the lineup, whose tie has the positions start..end.
 fn Purse.amount_at(self, at: Int, start: Int, end: Int, odd_units: OddUnitRule) -> Int {
   proved require @is_in_range(@taken.size - 1) and 0 <= start <= at < end < @taken.size
+  proved require @can_round(odd_units)
 
   claim result == @due_at(at, start, end, odd_units)
 
@@ -243,7 +259,7 @@ type Contest { lineup: Lineup, purse: Purse }
 // Returns the amount for an eligible newcomer, whose standing counts ineligible entries too.
 fn Purse.share_of_newcomer(self, standing: Standing, odd_units: OddUnitRule) -> Int {
   proved require @is_in_range(@taken.size - 1)
-  proved require standing.ahead + standing.tied_earlier < @taken.size
+  proved require standing.ahead + standing.tied_earlier < @taken.size and @can_round(odd_units)
 
   claim result == @due_on_joining(standing.ahead, standing.ahead + standing.tied_earlier, odd_units)
 

@@ -2,11 +2,6 @@
 
 part of ranking
 
-// The prize for the place that has `ahead` places before it.
-spec fn prize_after(list: [Int], ahead: Int) -> Int {
-  if 0 <= ahead < list.size { list[ahead] } else { 0 }
-}
-
 proof fn prizes_never_rise(list: [Int], early: Int, late: Int) {
   require is_good_list(list), 0 <= early <= late
   decreases late
@@ -25,7 +20,8 @@ proof fn pool_is_bounded(list: [Int], ahead: Int, size: Int, low: Int, high: Int
   if size > 1 { pool_is_bounded(list, ahead, size - 1, low, high) }
 }
 
-// Neither rounding down nor an odd unit takes a share outside the prizes that were pooled.
+// Only rounding a tie to a coin takes a share outside the prizes that were pooled, and then it's
+// below them.
 proof fn share_is_bounded(
   list: [Int],
   ahead: Int,
@@ -35,12 +31,78 @@ proof fn share_is_bounded(
 ) {
   spec low = prize_after(list, ahead + size - 1)
   spec high = prize_after(list, ahead)
+  spec share = share_of_places(list, ahead, size, earlier, odd_units)
 
   require is_good_list(list), ahead >= 0, size >= 1, earlier >= 0
 
-  claim low <= share_of_places(list, ahead, size, earlier, odd_units) <= high
+  claim share <= high
+  claim low <= share or (odd_units is :coin(_) and size > 1)
 
   pool_is_bounded(list, ahead, size, low, high)
+}
+
+// Rounding two ties to the same coin keeps them in order.
+proof fn rounded_shares_never_rise(
+  list: [Int],
+  ahead: Int,
+  size: Int,
+  earlier: Int,
+  next_ahead: Int,
+  next_size: Int,
+  next_earlier: Int,
+  odd_units: OddUnitRule,
+) {
+  require is_good_list(list), odd_units is :coin(_), size > 1, next_size > 1
+  require 0 <= ahead, ahead + size <= next_ahead
+
+  claim share_of_places(list, ahead, size, earlier, odd_units)
+    >= share_of_places(list, next_ahead, next_size, next_earlier, odd_units)
+
+  share_is_bounded(list, ahead, size, 0, :equal)
+  share_is_bounded(list, next_ahead, next_size, 0, :equal)
+  prizes_never_rise(list, ahead + size - 1, next_ahead)
+  prizes_never_rise(list, next_ahead, next_ahead + next_size - 1)
+  if odd_units is :coin(coin) {
+    rounding_keeps_order(
+      share_of_places(list, next_ahead, next_size, 0, :equal),
+      share_of_places(list, ahead, size, 0, :equal),
+      coin,
+    )
+  }
+}
+
+proof fn rounding_keeps_order(low: Int, high: Int, coin: Int) {
+  require 0 <= low <= high, coin >= 1
+  claim low - low % coin <= high - high % coin
+
+  prove low / coin <= high / coin
+  prove low / coin * coin <= high / coin * coin
+}
+
+// Whoever is lone behind j is lone behind i too, so i's share is held up at least as far.
+proof fn least_never_rises<Entry: Exact>(
+  entries: [Entry],
+  contenders: [Int],
+  a: Entry,
+  b: Entry,
+  list: [Int],
+  odd_units: OddUnitRule,
+  compare: fn(Entry, Entry) -> Comparison,
+) {
+  spec behind_a = next_lone_place(entries, contenders, a, compare)
+  spec behind_b = next_lone_place(entries, contenders, b, compare)
+
+  require is_good_list(list)
+  require every other in contenders {
+    if versus(entries, other, b, compare) == :worse { versus(entries, other, a, compare) == :worse }
+  }
+
+  claim least_due(list, behind_a, odd_units) >= least_due(list, behind_b, odd_units)
+
+  if behind_a is some(early) {
+    prizes_never_rise(list, early, early)
+    if behind_b is some(late) { prizes_never_rise(list, early, late) }
+  }
 }
 
 pub proof fn due_prizes_are_fair<Entry: Exact>(
@@ -95,6 +157,28 @@ pub proof fn due_prizes_are_fair<Entry: Exact>(
       odd_units,
     )
     prizes_never_rise(list, i_ahead + i_size - 1, j_ahead)
+    least_never_rises(entries, contenders, entries[i], entries[j], list, odd_units, compare)
+
+    // A rounded tie can get less than that. Then either j is rounded too, or it holds i up.
+    if odd_units is :coin(_) and i_size > 1 {
+      if j_size > 1 {
+        rounded_shares_never_rise(
+          list,
+          i_ahead,
+          i_size,
+          count_tied_before(i, entries, contenders, entries[i], compare),
+          j_ahead,
+          j_size,
+          count_tied_before(j, entries, contenders, entries[j], compare),
+          odd_units,
+        )
+      } else {
+        prove contenders.has(j) and is_lone_behind(entries, contenders, j, entries[i], compare)
+        if next_lone_place(entries, contenders, entries[i], compare) is some(ahead) {
+          prizes_never_rise(list, ahead, j_ahead)
+        }
+      }
+    }
   } else if between(entries, i, j, compare) == :tied {
     prove every other in contenders {
       versus(entries, other, entries[i], compare) == versus(entries, other, entries[j], compare)
@@ -102,5 +186,7 @@ pub proof fn due_prizes_are_fair<Entry: Exact>(
 
     // They pool the same places.
     prove i_ahead == j_ahead and i_size == j_size
+    least_never_rises(entries, contenders, entries[i], entries[j], list, odd_units, compare)
+    least_never_rises(entries, contenders, entries[j], entries[i], list, odd_units, compare)
   }
 }

@@ -6,7 +6,7 @@ part of ranking
 spec fn Purse.due_on_joining(self, start: Int, end: Int, odd_units: OddUnitRule) -> Int {
   earlier = @eligible_in(start, end)
   pool = @total_up_to(@taken_before(end) + 1) - @total_up_to(@taken_before(start))
-  share_of(pool, earlier + 1, earlier, odd_units)
+  max(share_of(pool, earlier + 1, earlier, odd_units), @least_at(end, odd_units, 1))
 }
 
 proof fn newcomer_is_told_its_due<Entry: Exact, Group: Key>(
@@ -27,7 +27,10 @@ proof fn newcomer_is_told_its_due<Entry: Exact, Group: Key>(
   spec end = start + standing.tied_earlier
 
   require compare(newcomer, newcomer) == :tied, contest.is_in_range(entries.size)
-  require is_permutation(order, members), divides(entries, order, newcomer, start, end, compare)
+  require fits_in(entries, newcomer, compare, group),
+    contest.lineup.is_of(entries, members, compare)
+  require divides(entries, order, newcomer, start, end, compare), contest.lineup.bounds.has(end)
+  require purse.suits(contest.lineup.bounds, odd_units)
   require purse.holds(list), counts_the_eligible(purse.taken, entries, order, is_eligible)
 
   claim prize_once_added(entries, newcomer, list, odd_units, compare, group, is_eligible)
@@ -37,6 +40,20 @@ proof fn newcomer_is_told_its_due<Entry: Exact, Group: Key>(
   if is_eligible(newcomer) {
     places_are_counts(
       entries, members, order, purse, newcomer, entries.size, start, end, end, compare, is_eligible,
+    )
+    least_is_due(
+      entries,
+      members,
+      contest.lineup,
+      purse,
+      newcomer,
+      start,
+      end,
+      list,
+      odd_units,
+      1,
+      compare,
+      is_eligible,
     )
     newcomer_contends(entries, members, newcomer, list, odd_units, compare, is_eligible)
   }
@@ -57,11 +74,15 @@ proof fn newcomer_contends<Entry: Exact>(
   spec contenders = contenders_among(entries, members, is_eligible)
   spec ahead = count_that_are(:better, entries, contenders, newcomer, compare)
   spec tied = count_that_are(:tied, entries, contenders, newcomer, compare)
+  spec next_lone = next_lone_place(entries, contenders, newcomer, compare)
 
   require compare(newcomer, newcomer) == :tied, is_eligible(newcomer), are_indexes(members, last)
+  require have_one_order(joined, members + [last], compare)
 
-  claim prize_due(joined, members + [last], last, list, odd_units, compare, is_eligible)
-    == share_of_places(list, ahead, tied + 1, tied, odd_units)
+  claim prize_due(joined, members + [last], last, list, odd_units, compare, is_eligible) == max(
+    share_of_places(list, ahead, tied + 1, tied, odd_units),
+    least_due(list, moved_down(next_lone, 1), odd_units),
+  )
 
   filter_same(
     members,
@@ -76,4 +97,69 @@ proof fn newcomer_contends<Entry: Exact>(
 
   prove count_that_are(:tied, joined, contenders + [last], newcomer, compare) == tied + 1
   prove count_tied_before(last, entries, contenders, newcomer, compare) == tied
+  prove every other in contenders { (members + [last]).has(other) }
+  prove (members + [last]).has(last)
+  prove every other in contenders {
+    if compare(entries[other], newcomer) == :worse { compare(newcomer, entries[other]) == :better }
+  } by {
+    prove between(joined, other, last, compare) == compare(entries[other], newcomer)
+    prove between(joined, last, other, compare) == compare(newcomer, entries[other])
+  }
+
+  newcomer_moves_the_lone_down(entries, contenders, newcomer, compare)
+}
+
+// Those behind a newcomer each move down a place, and are lone just if they were.
+proof fn newcomer_moves_the_lone_down<Entry: Exact>(
+  entries: [Entry],
+  contenders: [Int],
+  newcomer: Entry,
+  compare: fn(Entry, Entry) -> Comparison,
+) {
+  spec joined = entries + [newcomer]
+  spec all = contenders + [entries.size]
+
+  require compare(newcomer, newcomer) == :tied, are_indexes(contenders, entries.size)
+  require every other in contenders {
+    if compare(entries[other], newcomer) == :worse { compare(newcomer, entries[other]) == :better }
+  }
+
+  claim next_lone_place(joined, all, newcomer, compare)
+    == moved_down(next_lone_place(entries, contenders, newcomer, compare), 1)
+
+  prove every index in contenders {
+    is_lone_behind(joined, all, index, newcomer, compare)
+        == is_lone_behind(entries, contenders, index, newcomer, compare)
+      and if is_lone_behind(entries, contenders, index, newcomer, compare) {
+        places_before(joined, all, index, compare)
+          == places_before(entries, contenders, index, compare) + 1
+      }
+  } by {
+    count_with_newcomer(:tied, entries, contenders, newcomer, entries[index], compare)
+    count_with_newcomer(:better, entries, contenders, newcomer, entries[index], compare)
+  }
+
+  prove every index in contenders { all.has(index) }
+  prove not is_lone_behind(joined, all, entries.size, newcomer, compare)
+}
+
+proof fn count_with_newcomer<Entry: Exact>(
+  outcome: Comparison,
+  entries: [Entry],
+  contenders: [Int],
+  newcomer: Entry,
+  entry: Entry,
+  compare: fn(Entry, Entry) -> Comparison,
+) {
+  spec joined = entries + [newcomer]
+
+  require are_indexes(contenders, entries.size)
+
+  claim count_that_are(outcome, joined, contenders + [entries.size], entry, compare)
+    == count_that_are(outcome, entries, contenders, entry, compare)
+      + Int(compare(newcomer, entry) == outcome)
+
+  prove every other in contenders {
+    versus(joined, other, entry, compare) == versus(entries, other, entry, compare)
+  }
 }

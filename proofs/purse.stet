@@ -53,10 +53,13 @@ spec fn Purse.eligible_in(self, start: Int, end: Int) -> Int {
 // The amount for a position in the tie start..end.
 spec fn Purse.due_at(self, at: Int, start: Int, end: Int, odd_units: OddUnitRule) -> Int {
   if @eligible_in(at, at + 1) <= 0 { return 0 }
-  share_of(@pool_of(start, end), @eligible_in(start, end), @eligible_in(start, at), odd_units)
+  max(
+    share_of(@pool_of(start, end), @eligible_in(start, end), @eligible_in(start, at), odd_units),
+    @least_at(end, odd_units, 0),
+  )
 }
 
-// The most that either rule pays out before a position in the tie start..end.
+// The most that any rule pays out before a position in the tie start..end.
 spec fn Purse.spent_before(self, at: Int, start: Int, end: Int) -> Int {
   @total_up_to(@taken_before(start))
     + first_shares(@pool_of(start, end), @eligible_in(start, end), @eligible_in(start, at))
@@ -78,13 +81,15 @@ proof fn tie_spends_only_its_pool(
 ) {
   spec due = purse.due_at(at, start, end, odd_units)
 
-  require purse.is_in_range(size), 0 <= start <= at < end <= size
+  require purse.is_in_range(size), 0 <= start <= at < end <= size, purse.can_round(odd_units)
 
   claim purse.spent_before(start, start, end) == purse.total_up_to(purse.taken_before(start))
   claim 0 <= due <= purse.spent_before(at + 1, start, end) - purse.spent_before(at, start, end)
   claim purse.spent_before(at + 1, start, end)
     <= purse.total_up_to(purse.taken_before(end))
     <= purse.total
+
+  if purse.eligible_in(at, at + 1) > 0 { pool_covers_the_least(purse, size, start, end, odd_units) }
 }
 
 // Paying one group leaves another's account as it was.
