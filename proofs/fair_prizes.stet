@@ -190,3 +190,54 @@ pub proof fn due_prizes_are_fair<Entry: Exact>(
     least_never_rises(entries, contenders, entries[j], entries[i], list, odd_units, compare)
   }
 }
+
+// Rounding costs nobody a whole coin, and a lone entry nothing of what was advertised. One that
+// ties is due whole coins, or else the same as a worse, lone entry.
+pub proof fn due_prizes_are_in_coins<Entry: Exact>(
+  entries: [Entry],
+  members: [Int],
+  index: Int,
+  list: [Int],
+  coin: Coin,
+  compare: fn(Entry, Entry) -> Comparison,
+  is_eligible: fn(Entry) -> Bool,
+) {
+  spec contenders = contenders_among(entries, members, is_eligible)
+  spec due = prize_due(entries, members, index, list, :coin(coin), compare, is_eligible)
+  spec even = prize_due(entries, members, index, list, :equal, compare, is_eligible)
+  spec ahead = places_before(entries, contenders, index, compare)
+  spec size = contenders.count(other => between(entries, other, index, compare) == :tied)
+
+  require is_good_list(list), have_one_order(entries, members, compare)
+  require members.has(index), is_eligible_at(entries, index, is_eligible)
+
+  claim even - coin < due <= even
+  claim if size == 1 { due == prize_after(list, ahead) }
+  claim size == 1 or due % coin == 0 or any other in contenders {
+    is_lone_behind(entries, contenders, other, entries[index], compare)
+      and due == prize_after(list, places_before(entries, contenders, other, compare))
+  }
+
+  entry = entries[index]
+  prove contenders.has(index)
+  prove size == count_that_are(:tied, entries, contenders, entry, compare) and size >= 1
+  earlier = count_tied_before(index, entries, contenders, entry, compare)
+  share_is_bounded(list, ahead, size, earlier, :equal)
+  prizes_never_rise(list, ahead, ahead + size - 1)
+  prove even == share_of_places(list, ahead, size, earlier, :equal)
+  if next_lone_place(entries, contenders, entry, compare) is some(later)
+      and contenders.find_where(
+        other => is_lone_behind(entries, contenders, other, entry, compare)
+          and places_before(entries, contenders, other, compare) == later
+      ) is some(at) {
+    lone = contenders[at]
+    prove between(entries, index, lone, compare) == :better
+    prove every other in contenders {
+      versus(entries, other, entry, compare) == :worse
+        or versus(entries, other, entries[lone], compare) == :better
+    }
+
+    prove ahead + size <= later
+    prizes_never_rise(list, ahead + size - 1, later)
+  }
+}
