@@ -100,6 +100,10 @@ That prints Ada 0, Ben 800, Dev 800, Emi 400, and 201 unpaid. Cleo is unrankable
 
 **A tie** pools the prizes of the places that it covers, and each of its entries gets an equal share, rounded down. Under `:equal`, the odd units stay unpaid. Under `:spread`, they go one each to the tie's earliest eligible entries in your list, so Ben would get 801. Prizes for places that nobody reaches stay unpaid.
 
+**To pay in cash,** name your smallest coin in the list's units, as in `:coin(250)`. A tie's shares are then rounded down to a multiple of it, and what's cut off stays unpaid. An entry that ties with no other eligible one gets its prize as listed, multiple or not. So Ben and Dev would get 750 and Emi 400, with 301 unpaid. `:coin(1)` pays what `:equal` does. A coin below 1 panics, so check one from outside with `Coin.of`.
+
+Rounding never leaves a better entry with less than a worse one: it stops at the prize of the next entry that's paid as listed. With `:coin(500)`, Ben and Dev would get 500, but with `:coin(1000)` they'd get Emi's 400, and not 0. That's the only time that a tie's share isn't a multiple of the coin, and it can't happen if every prize is one.
+
 **An ineligible entry** gets 0, takes up no prize place and has no share in a tie. Without `is_eligible`, everyone is eligible. It's only asked about rankable entries.
 
 **Each group pays from a whole list of its own.** The third argument is given a group's key, and returns its list, as in `ranking.prizes(runners, faster, class => if class == "junior" { [30, 15] } else { [100, 60] }, :equal, group: it => it.class)`. It's only asked about groups that have a rankable entry. `payout.unpaid` has each such group's `key` and the `amount` that's left, even if that's 0, in the order of their first rankable entries.
@@ -117,7 +121,7 @@ Trying every pair of n entries takes n × (n − 1) more comparisons, which is 4
 
 `check_consistent` pays that for every group. With Int scores, one group of 10,000 takes about 0.1 s, and one of 100,000 about 14 s. Its memory only grows in step with the number of entries.
 
-Sharing out prizes takes about as long as ranking, however large the ties, and a newcomer to a large group still only takes a binary search. On top of that, each group's list is fetched and checked to its end, once in a call, even if other groups have the same list. Ten million prizes add about 0.02 s.
+Sharing out prizes takes about as long as ranking, under any rule and however large the ties, and a newcomer to a large group still only takes a binary search. On top of that, each group's list is fetched and checked to its end, once in a call, even if other groups have the same list. Ten million prizes add about 0.02 s.
 
 ## What's proved
 These hold for any grouping, and any comparison that's consistent within each group. proved.stet checks them with entries that carry their own table of results, which can stand for any comparison.
@@ -134,7 +138,8 @@ These hold for any grouping, and any comparison that's consistent within each gr
 - Given a valid tier count, none of those six calls panics, and nor does `check_consistent`, even if the comparison is inconsistent.
 - `standings` and `newcomer_standings`, which the other four go through, only ask `group` about rankable entries. The same goes for `check_consistent`.
 - Given good lists, `prizes` doesn't fail, and each entry gets just the share that the rules above give it, counting only the eligible, rankable entries of its own group.
-- Among a group's eligible entries, a better one is never paid less than a worse one. Equal ones are paid the same under `:equal`, and within one unit under `:spread`.
+- Among a group's eligible entries, a better one is never paid less than a worse one. Equal ones are paid the same under `:equal` and `:coin`, and within one unit under `:spread`.
+- Under `:coin`, an eligible entry that ties with no other gets its listed prize. One that ties gets a multiple of the coin, or else the listed prize of a worse entry that ties with no other. That's never more than under `:equal`, and never a whole coin less.
 - Given good lists, `newcomer_prizes` doesn't fail, and tells a newcomer the amount that `prizes` gives it once it's added. That too needs each newcomer's group to stay consistent with it added.
 - `lower_wins` and `higher_wins` are consistent on Ints and F64s, including missing ones and NaNs, and point the way that their names say. A missing score or a NaN is unrankable, and no other is.
 
@@ -146,7 +151,7 @@ These hold whether or not the comparison is consistent:
 - When `standings`, `prizes` or `check_consistent` refuses a comparison, it names rankable entries of one inconsistent group.
 - If `prizes` answers, it says what's unpaid in each group that has a rankable entry. That and what's paid there add up to exactly the list's total, and none of those amounts is negative.
 - `prizes` fails if a rankable entry's group has a bad list, and `newcomer_prizes` if a rankable newcomer's has. A `BadPrizeList` always gives the first place at fault in such a list.
-- Those two calls never panic, answer none for exactly the unrankable entries or newcomers, and only ask `is_eligible` about rankable ones.
+- Given a valid coin, if the rule has one, those two calls never panic, answer none for exactly the unrankable entries or newcomers, and only ask `is_eligible` about rankable ones.
 
 The proofs stop in these places:
 - They take it that your comparison, `group`, prize lists and `is_eligible` give the same answer each time, have no effects, and don't panic themselves. So the package's indexes are still checked at run time.
@@ -157,6 +162,7 @@ The proofs stop in these places:
 - That a refusal of newcomers names rankable entries or newcomers of one inconsistent group.
 - That in a group of more than 64, the two calls for prizes refuse just what ranking does, and that at any size they give the same indexes as ranking.
 - That `payout.unpaid` has each group once, in order, and no others. That only the lists which are needed are asked for, once each, and that `newcomer_prizes` only asks who's eligible in the groups that newcomers join.
+- That `Coin.of` refuses a coin below 1.
 - How many comparisons it takes to try every pair.
 - That in a large group, near misses, as in "within one is a tie", are either refused or ranked without parting equal scores or putting a better one behind. That's only tried on every list of up to five scores from 0 to 4, followed by 65 that are far apart, with competition ranks. Ordinal ranks and `:split` can put a better score behind inside such a tie.
 - That in a large group, a newcomer is refused if it makes a chain of near misses out of distinct scores. That's tried with up to four such scores. A repeated score can hide the chain.
