@@ -79,22 +79,9 @@ spec fn moved_down(place: Int?, added: Int) -> Int? {
   if place is some(ahead) { ahead + added } else { none }
 }
 
-proof fn purse_has_the_prize(purse: Purse, list: [Int], ahead: Int) {
-  require purse.holds(list), 0 <= ahead < purse.taken.size
-  claim purse.prize_at(ahead) == prize_after(list, ahead)
-}
-
 proof fn purse_never_rises(purse: Purse, list: [Int]) {
   require is_good_list(list), purse.holds(list)
   claim purse.never_rises()
-
-  prove every late in 0..purse.taken.size {
-    every early in 0..late { purse.prize_at(early) >= purse.prize_at(late) }
-  } by {
-    purse_has_the_prize(purse, list, early)
-    purse_has_the_prize(purse, list, late)
-    prizes_never_rise(list, early, late)
-  }
 }
 
 // Each of a pool's prizes is at least that of any later place.
@@ -103,10 +90,7 @@ proof fn pool_covers_a_later_prize(purse: Purse, ahead: Int, size: Int, later: I
   decreases size
   claim purse.prize_at(later) * size <= purse.total_up_to(ahead + size) - purse.total_up_to(ahead)
 
-  if size > 0 {
-    pool_covers_a_later_prize(purse, ahead, size - 1, later)
-    prove purse.prize_at(ahead + size - 1) >= purse.prize_at(later)
-  }
+  if size > 0 { pool_covers_a_later_prize(purse, ahead, size - 1, later) }
 }
 
 proof fn pool_covers_the_least(
@@ -192,7 +176,6 @@ proof fn first_lone_is_next<Entry: Exact>(
   claim first_lone_place(bounds, taken, from)
     == next_lone_place(entries, contenders, entry, compare)
 
-  permutation_has_same_items(order, members)
   first = first_lone_tie(bounds, taken, from)
 
   // No lone contender behind the entry comes before that tie.
@@ -203,12 +186,8 @@ proof fn first_lone_is_next<Entry: Exact>(
           <= places_before(entries, contenders, other, compare)
     }
   } by {
-    prove order.has(other)
     if order.find(other) is some(at) and bounds.find_where(bound => bound > at) is some(next) {
       tie_is_counted(entries, members, lineup, purse, next - 1, at, compare, is_eligible)
-      prove if is_lone_behind(entries, contenders, other, entry, compare) {
-        from <= first <= next - 1
-      }
     }
   }
 
@@ -262,6 +241,5 @@ proof fn least_is_due<Entry: Exact>(
 
   if odd_units is :coin(_) and lineup.bounds.find(end) is some(from) {
     first_lone_is_next(entries, members, lineup, purse, entry, start, from, compare, is_eligible)
-    if purse.next_lone[end] is some(ahead) { purse_has_the_prize(purse, list, ahead + added) }
   }
 }

@@ -61,22 +61,6 @@ proof fn rounded_shares_never_rise(
   share_is_bounded(list, ahead, size, 0, :equal)
   share_is_bounded(list, next_ahead, next_size, 0, :equal)
   prizes_never_rise(list, ahead + size - 1, next_ahead)
-  prizes_never_rise(list, next_ahead, next_ahead + next_size - 1)
-  if odd_units is :coin(coin) {
-    rounding_keeps_order(
-      share_of_places(list, next_ahead, next_size, 0, :equal),
-      share_of_places(list, ahead, size, 0, :equal),
-      coin,
-    )
-  }
-}
-
-proof fn rounding_keeps_order(low: Int, high: Int, coin: Int) {
-  require 0 <= low <= high, coin >= 1
-  claim low - low % coin <= high - high % coin
-
-  prove low / coin <= high / coin
-  prove low / coin * coin <= high / coin * coin
 }
 
 // Whoever is lone behind j is lone behind i too, so i's share is held up at least as far.
@@ -98,11 +82,6 @@ proof fn least_never_rises<Entry: Exact>(
   }
 
   claim least_due(list, behind_a, odd_units) >= least_due(list, behind_b, odd_units)
-
-  if behind_a is some(early) {
-    prizes_never_rise(list, early, early)
-    if behind_b is some(late) { prizes_never_rise(list, early, late) }
-  }
 }
 
 pub proof fn due_prizes_are_fair<Entry: Exact>(
@@ -187,7 +166,6 @@ pub proof fn due_prizes_are_fair<Entry: Exact>(
     // They pool the same places.
     prove i_ahead == j_ahead and i_size == j_size
     least_never_rises(entries, contenders, entries[i], entries[j], list, odd_units, compare)
-    least_never_rises(entries, contenders, entries[j], entries[i], list, odd_units, compare)
   }
 }
 

@@ -134,32 +134,5 @@ proof fn newcomer_moves_the_lone_down<Entry: Exact>(
         places_before(joined, all, index, compare)
           == places_before(entries, contenders, index, compare) + 1
       }
-  } by {
-    count_with_newcomer(:tied, entries, contenders, newcomer, entries[index], compare)
-    count_with_newcomer(:better, entries, contenders, newcomer, entries[index], compare)
-  }
-
-  prove every index in contenders { all.has(index) }
-  prove not is_lone_behind(joined, all, entries.size, newcomer, compare)
-}
-
-proof fn count_with_newcomer<Entry: Exact>(
-  outcome: Comparison,
-  entries: [Entry],
-  contenders: [Int],
-  newcomer: Entry,
-  entry: Entry,
-  compare: fn(Entry, Entry) -> Comparison,
-) {
-  spec joined = entries + [newcomer]
-
-  require are_indexes(contenders, entries.size)
-
-  claim count_that_are(outcome, joined, contenders + [entries.size], entry, compare)
-    == count_that_are(outcome, entries, contenders, entry, compare)
-      + Int(compare(newcomer, entry) == outcome)
-
-  prove every other in contenders {
-    versus(joined, other, entry, compare) == versus(entries, other, entry, compare)
   }
 }
