@@ -124,38 +124,49 @@ Trying every pair of n entries takes n × (n − 1) more comparisons, which is 4
 Sharing out prizes takes about as long as ranking, under any rule and however large the ties, and a newcomer to a large group still only takes a binary search. On top of that, each group's list is fetched and checked to its end, once in a call, even if other groups have the same list. Ten million prizes add about 0.02 s.
 
 ## What's proved
-These hold for any grouping, and any comparison that's consistent within each group. proved.stet checks them with entries that carry their own table of results, which can stand for any comparison.
-- `ranks`, `percentiles`, `tiers`, `standings`, `newcomer_ranks` and `newcomer_standings` don't refuse such a comparison, and they answer none for exactly the unrankable entries.
+The rules are proved for any grouping and any comparison. To do that, proved.stet uses entries that carry their own table of results.
+
+### If the comparison is consistent in each group
+For newcomers, each group that one joins has to stay consistent with that newcomer added. The other groups needn't be consistent.
+
+Ranks, percentiles, tiers and standings:
+- No call for these is refused, and each answers none for exactly the unrankable entries.
 - Each rank is just what its convention's definition gives, counting only the rankable entries of its own group.
 - Equal entries get equal ranks, except under ordinal, where the earlier one is ahead. A better entry always ranks ahead of a worse one.
 - In each group, the fractional ranks add up to the same total as the ordinal ones.
-- A percentile is within 1e-12 of the share that its rule counts, and is never negative. Equal entries get the very same one, and a better entry gets a higher one.
-- `Standing.percentile`, which `percentiles` calls, never goes past 100. It puts the first at exactly 100 under `:at_or_below`, and the last at exactly 0 under `:below`.
+- A percentile is within 1e-12 of the share that its rule counts. Equal entries get the very same one, and a better entry gets a higher one.
+- `Standing.percentile`, which `percentiles` calls, stays within 0 to 100. It puts the first at exactly 100 under `:at_or_below`, and the last at exactly 0 under `:below`.
 - A tier is between 1 and the count, and a better entry never gets a worse one. Only `:split` parts a tie.
 - Each entry gets the tier that its tie rule picks, as in the table above.
-- Under `:split`, or in a group without ties, the tiers that `tiers` returns differ in size by at most one, and the best ones are the larger.
-- A newcomer is told the rank that `ranks` gives it once it's added, and its standing counts exactly the better, equal and worse entries of its group. That needs each newcomer's group to stay consistent with it added. Groups that no newcomer joins needn't be consistent.
-- Given a valid tier count, none of those six calls panics, and nor does `check_consistent`, even if the comparison is inconsistent.
-- `standings` and `newcomer_standings`, which the other four go through, only ask `group` about rankable entries. The same goes for `check_consistent`.
-- Given good lists, `prizes` doesn't fail, and each entry gets just the share that the rules above give it, counting only the eligible, rankable entries of its own group.
+- Under `:split`, or in a group without ties, the tiers differ in size by at most one, and the best ones are the larger.
+- A newcomer is told the rank that `ranks` gives it once it's added. Its standing counts exactly the better, equal and worse entries of its group.
+
+Prizes, if no list is bad:
+- Neither call for prizes fails.
+- Each entry gets just the share that the rules above give it, counting only the eligible, rankable entries of its own group.
 - Among a group's eligible entries, a better one is never paid less than a worse one. Equal ones are paid the same under `:equal` and `:coin`, and within one unit under `:spread`.
-- Under `:coin`, an eligible entry that ties with no other gets its listed prize. One that ties gets a multiple of the coin, or else the listed prize of a worse entry that ties with no other. That's never more than under `:equal`, and never a whole coin less.
-- Given good lists, `newcomer_prizes` doesn't fail, and tells a newcomer the amount that `prizes` gives it once it's added. That too needs each newcomer's group to stay consistent with it added.
-- `lower_wins` and `higher_wins` are consistent on Ints and F64s, including missing ones and NaNs, and point the way that their names say. A missing score or a NaN is unrankable, and no other is.
+- Under `:coin`, an eligible entry that ties with no other eligible one gets its listed prize.
+- Under `:coin`, a tie's share is a multiple of the coin, or else the prize of a worse entry that's paid as listed. It's never more than under `:equal`, and never a whole coin less.
+- A newcomer is told the amount that `prizes` gives it once it's added.
 
-These hold whether or not the comparison is consistent:
+### Even if the comparison is inconsistent
+- No call that takes your entries panics, given a valid tier count or coin.
+- A call that answers gives none for exactly the unrankable entries or newcomers.
 - `ranks`, `percentiles`, `tiers`, `standings` and `prizes` fail if a group of up to 64 is inconsistent.
-- If `ranks` answers, then in each group of up to 64, a better entry ranks ahead of a worse one, and equal entries get equal ranks, except under ordinal. That's so even if a larger group hides a contradiction.
-- `newcomer_ranks`, `newcomer_standings` and `newcomer_prizes` fail if a newcomer's group, with it alone added, has up to 64 and is inconsistent.
-- `check_consistent` passes exactly if every group is consistent, so all of the first list then holds of those entries.
+- The three calls for newcomers fail if a newcomer's group, with it alone added, has up to 64 and is inconsistent.
+- `check_consistent` passes exactly if every group is consistent, however large.
 - When `standings`, `prizes` or `check_consistent` refuses a comparison, it names rankable entries of one inconsistent group.
+- If `ranks` answers, then in each group of up to 64, a better entry ranks ahead of a worse one, and equal entries get equal ranks, except under ordinal.
 - If `prizes` answers, it says what's unpaid in each group that has a rankable entry. That and what's paid there add up to exactly the list's total, and none of those amounts is negative.
-- `prizes` fails if a rankable entry's group has a bad list, and `newcomer_prizes` if a rankable newcomer's has. A `BadPrizeList` always gives the first place at fault in such a list.
-- Given a valid coin, if the rule has one, those two calls never panic, answer none for exactly the unrankable entries or newcomers, and only ask `is_eligible` about rankable ones.
+- `prizes` fails if a rankable entry's group has a bad list, and `newcomer_prizes` if a rankable newcomer's group has one. A `BadPrizeList` gives the first place at fault in such a list.
+- The calls for prizes only ask `is_eligible` about rankable entries. `standings`, `newcomer_standings` and `check_consistent` only ask `group` about rankable ones.
 
-The proofs stop in these places:
-- They take it that your comparison, `group`, prize lists and `is_eligible` give the same answer each time, have no effects, and don't panic themselves. So the package's indexes are still checked at run time.
-- If a group of more than 64 is inconsistent and the call isn't refused, all that's proved of that group's answers is that exactly the unrankable entries get none, and that its prizes add up with none negative. Only the first is proved of that call's percentiles, tiers and newcomers.
+### The built-in comparisons
+`lower_wins` and `higher_wins` are consistent on Ints and F64s, and point the way that their names say. A missing score or a NaN is unrankable, and no other is.
+
+### Where the proofs stop
+- They assume that your comparison, `group`, prize lists and `is_eligible` give the same answer each time, have no effects, and don't panic.
+- **If an inconsistent group of more than 64 goes unnoticed, its answers can be unfair.** Its prizes still add up, but a better entry can be ranked behind a worse one, or paid less. That call's percentiles, tiers and newcomers aren't proved right in its other groups either. `check_consistent` rules this out.
 
 ## What's only tested
 - What the quick checks refuse in a group of more than 64. Each check has a case that it alone catches.
