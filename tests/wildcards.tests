@@ -1,0 +1,90 @@
+// A wildcard is an entry that ties with every entry, as a NaN does if times are compared by hand.
+
+import ranking { Comparison, InconsistentComparison, Rank, lower_wins }
+
+const nan: F64 = 0.0 / 0.0
+
+const purse: List<Int> = [1000, 500, 250]
+
+fn by_hand(a: F64, b: F64) -> Comparison {
+  if a < b { :better } else if a > b { :worse } else { :tied }
+}
+
+// Returns the times 1, 2 and so on.
+fn up_to(last: Size) -> List<F64> { List.filled_by(last, i => F64(i + 1)) }
+
+fn with_time_at(at: Size, time: F64, take times: List<F64>) -> List<F64> {
+  times.insert(at, time)
+  times
+}
+
+fn expect_refused(times: [F64]) {
+  expect ranking.ranks(times, by_hand, :competition) fails InconsistentComparison { .. }
+  expect ranking.percentiles(times, by_hand) fails InconsistentComparison { .. }
+  expect ranking.tiers(times, by_hand, 4, :promote) fails InconsistentComparison { .. }
+  expect ranking.standings(times, by_hand) fails InconsistentComparison { .. }
+  expect ranking.prizes(times, by_hand, _ => purse, :equal) fails InconsistentComparison { .. }
+}
+
+fn expect_newcomers_refused(times: [F64], newcomers: [F64]) {
+  expect ranking.newcomer_ranks(
+    times, newcomers, by_hand, :competition,
+  ) fails InconsistentComparison { .. }
+  expect ranking.newcomer_standings(times, newcomers, by_hand) fails InconsistentComparison { .. }
+  expect ranking.newcomer_prizes(
+    times,
+    newcomers,
+    by_hand,
+    _ => purse,
+    :equal,
+  ) fails InconsistentComparison { .. }
+}
+
+test "a NaN among different times is refused, wherever it comes" {
+  times = each(up_to(64), with_time_at(0, 1.0, up_to(64)))
+  for at in 0..=times.size { expect_refused(with_time_at(at, nan, times)) }
+}
+
+test "a NaN ahead of a thousand falling times is refused" {
+  expect_refused(with_time_at(0, nan, up_to(1000).reversed()))
+}
+
+test "a NaN ahead of times that are all equal but one is refused, wherever that one comes" {
+  for at in 0..=999 {
+    expect_refused(with_time_at(0, nan, with_time_at(at, 6.0, List.filled(999, 5.0))))
+  }
+}
+
+test "a NaN among equal times is consistent" {
+  times = with_time_at(each(0, 500, 999), nan, List.filled(999, 5.0))
+  expect ranking.ranks(times, by_hand, :competition) == List.filled(1000, some(Rank(1)))
+}
+
+test "the built-in comparison leaves a NaN out" {
+  times = [1.0, nan] + up_to(64)
+  best: List<Int?> = [750, none, 750, 250]
+  expect ranking.prizes(times, (a, b) => lower_wins(a, b), _ => purse, :equal).amounts
+    == best + List.filled(62, some(0))
+}
+
+test "a newcomer is refused if it joins a group that a NaN spoils, and not otherwise" {
+  times = [1.0, nan] + up_to(each(62, 64))
+  expect_newcomers_refused(times, [30.5])
+  expect ranking.newcomer_ranks(times, [-1.0], by_hand, :competition, time => time < 0.0) == [1]
+}
+
+test "a refusal names entries of the group that has the NaN" {
+  runners =
+    up_to(100).map(time => (1, time)) + with_time_at(0, nan, up_to(64)).map(time => (2, time))
+  _ = ranking.ranks(runners, (a, b) => by_hand(a.1, b.1), :competition, it => it.0) catch refusal {
+    expect 100 <= refusal.first <= 164 and 100 <= refusal.second <= 164
+    return
+  }
+
+  panic("the runners were ranked")
+}
+
+test "a newcomer is refused if it would be the one time that differs in a group with a NaN" {
+  times = with_time_at(each(0, 1, 32, 63), nan, List.filled(63, 5.0))
+  expect_newcomers_refused(times, [5.0, each(4.0, 6.0)])
+}
