@@ -53,7 +53,7 @@ pub fn ranks(entries: [Entry], convention: Convention) -> List<Rank?> {
     }
   }
 
-  claim if muddles_a_small_group(entries) { fails }
+  claim if muddles_a_small_group(entries) or spoils_a_group(entries, entries) { fails }
 
   ranking.ranks(entries, compare, convention, group)
 }
@@ -63,6 +63,11 @@ spec fn muddles_a_small_group(entries: [Entry]) -> Bool {
     ranking.is_among_at_most(64, entries, index, compare, group)
       and not ranking.orders_its_group(entries, index, compare, group)
   }
+}
+
+// A wildcard spoils the group of one of those who are asked about, however large it is.
+spec fn spoils_a_group(entries: [Entry], asked: [Entry]) -> Bool {
+  any entry in asked { ranking.has_a_spoiled_group(entries, entry, compare, group) }
 }
 
 spec fn members(entries: [Entry], key: Int) -> [Int] {
@@ -123,7 +128,7 @@ spec fn tied_after(entries: [Entry], rivals: [Int], index: Int) -> Int {
 
 pub fn percentiles(entries: [Entry], rule: PercentileRule) -> List<F64?> {
   claim never panics
-  claim if muddles_a_small_group(entries) { fails }
+  claim if muddles_a_small_group(entries) or spoils_a_group(entries, entries) { fails }
   claim if succeeds { ranking.marks_unrankable(result, entries, compare) }
 
   // Rounding never parts equal entries, or brings different ones together.
@@ -168,7 +173,7 @@ pub fn percentiles(entries: [Entry], rule: PercentileRule) -> List<F64?> {
 
 pub fn tiers(entries: [Entry], count: TierCount, ties: TieRule) -> List<Int?> {
   claim never panics
-  claim if muddles_a_small_group(entries) { fails }
+  claim if muddles_a_small_group(entries) or spoils_a_group(entries, entries) { fails }
   claim if succeeds { ranking.marks_unrankable(result, entries, compare) }
   claim if ranking.orders_each_group(entries, compare, group) {
     succeeds and every i in 0..entries.size {
@@ -330,6 +335,7 @@ pub fn newcomer_ranks(entries: [Entry], newcomers: [Entry], convention: Conventi
   }
 
   claim never panics
+  claim if spoils_a_group(entries, newcomers) { fails }
   claim if succeeds { ranking.marks_unrankable(result, newcomers, compare) }
   claim if succeeds {
     every newcomer in newcomers { ranking.fits_in_if_small(entries, newcomer, compare, group) }
@@ -404,6 +410,7 @@ pub fn prizes(entries: [Entry], lists: Map<Int, List<Int>>, odd_units: OddUnitRu
   claim before is_eligible(entry) { compare(entry, entry) != :incomparable }
   claim never panics
   claim if muddles_a_small_group(entries) or not have_good_lists(entries, lists) { fails }
+  claim if spoils_a_group(entries, entries) { fails }
   claim if can_be_paid {
     succeeds and every i in 0..entries.size {
       every j in 0..entries.size { are_paid_fairly(result.amounts, entries, i, j, odd_units) }
@@ -463,6 +470,7 @@ pub fn newcomer_prizes(
 ) -> List<Int?> {
   claim before is_eligible(entry) { compare(entry, entry) != :incomparable }
   claim never panics
+  claim if spoils_a_group(entries, newcomers) { fails }
 
   ranking.newcomer_prizes(
     entries,

@@ -91,6 +91,10 @@ pub fn standings<Entry, Group: Key + Copy>(
     }
   }
 
+  claim if succeeds {
+    every entry in entries { not has_a_spoiled_group(entries, entry, compare, group) }
+  }
+
   claim if fails InconsistentComparison { first, second } {
     are_to_blame(entries, first, second, compare, group)
   }
@@ -172,6 +176,10 @@ pub fn newcomer_standings<Entry, Group: Key + Copy>(
 
   claim if succeeds {
     every newcomer in newcomers { fits_in_if_small(entries, newcomer, compare, group) }
+  }
+
+  claim if succeeds {
+    every newcomer in newcomers { not has_a_spoiled_group(entries, newcomer, compare, group) }
   }
 
   groups = members_by_group(entries, compare, group)
@@ -284,6 +292,10 @@ pub fn prizes<Entry, Group: Key + Copy>(
         not is_among_at_most(64, entries, index, compare, group)
       }
     }
+  }
+
+  claim if succeeds {
+    every entry in entries { not has_a_spoiled_group(entries, entry, compare, group) }
   }
 
   claim if fails InconsistentComparison { first, second } {
@@ -413,6 +425,10 @@ pub fn newcomer_prizes<Entry, Group: Key + Copy>(
         and (compare(newcomer, newcomer) == :incomparable
           or is_good_list(prize_list(group(newcomer))))
     }
+  }
+
+  claim if succeeds {
+    every newcomer in newcomers { not has_a_spoiled_group(entries, newcomer, compare, group) }
   }
 
   claim if fails InconsistentComparison(_) { not can_be_placed }

@@ -258,6 +258,47 @@ pub spec fn is_among_at_most<Entry: Exact, Group: Key>(
     and members_of(entries, group(entries[index]), compare, group).size <= size
 }
 
+// The entry at this index ties with every member, both ways round.
+pub spec fn is_wildcard<Entry: Exact>(
+  entries: [Entry],
+  members: [Int],
+  index: Int,
+  compare: fn(Entry, Entry) -> Comparison,
+) -> Bool {
+  every other in members {
+    between(entries, index, other, compare) == :tied
+      and between(entries, other, index, compare) == :tied
+  }
+}
+
+// One member is a wildcard, and the others have one order, in which they don't all tie.
+pub spec fn are_spoiled<Entry: Exact>(
+  entries: [Entry],
+  members: [Int],
+  compare: fn(Entry, Entry) -> Comparison,
+) -> Bool {
+  opaque
+  any index in members {
+    others = members.filter(other => other != index)
+    is_wildcard(entries, members, index, compare)
+      and have_one_order(entries, others, compare)
+      and any a in others {
+        any b in others { between(entries, a, b, compare) != :tied }
+      }
+  }
+}
+
+// This entry or newcomer is rankable, and a wildcard spoils the entries of its group.
+pub spec fn has_a_spoiled_group<Entry: Exact, Group: Key>(
+  entries: [Entry],
+  entry: Entry,
+  compare: fn(Entry, Entry) -> Comparison,
+  group: fn(Entry) -> Group,
+) -> Bool {
+  compare(entry, entry) != :incomparable
+    and are_spoiled(entries, members_of(entries, group(entry), compare, group), compare)
+}
+
 // If two entries are rivals, their standings agree with how they compare.
 pub spec fn are_placed_right<Entry: Exact, Group: Key>(
   standings: [Standing?],

@@ -1,5 +1,6 @@
 // A wildcard is an entry that ties with every entry, as a NaN does if times are compared by hand.
 
+import random
 import ranking { Comparison, InconsistentComparison, Rank, lower_wins }
 
 const nan: F64 = 0.0 / 0.0
@@ -87,4 +88,40 @@ test "a refusal names entries of the group that has the NaN" {
 test "a newcomer is refused if it would be the one time that differs in a group with a NaN" {
   times = with_time_at(each(0, 1, 32, 63), nan, List.filled(63, 5.0))
   expect_newcomers_refused(times, [5.0, each(4.0, 6.0)])
+}
+
+// Draws times that are mostly equal or mostly different, in any order, and puts in one NaN.
+fn field_with_a_nan(size: Size, edit rng: random.Rng) -> List<F64> {
+  var times = List.filled(size - 1, 5.0)
+  for _ in 0..[0, 1, 2, 2 * size][rng.below(4)] {
+    times[rng.below(times.size)] = F64(rng.below([10, 1000][rng.below(2)]))
+  }
+
+  match rng.below(3) {
+    0 => times.sort_with((a, b) => a < b)
+    1 => times.sort_with((a, b) => a > b)
+    else => {}
+  }
+
+  with_time_at([0, 1, size - 1, rng.below(size)][rng.below(4)], nan, times)
+}
+
+test "at any size, a field with a NaN is refused just if its other times differ, even if one is a newcomer" (
+  seed: u64,
+) {
+  var rng = random.new(seed)
+  for size in [2 + rng.below(62), 64, 65, 66, 67 + rng.below(300)] {
+    times = field_with_a_nan(size, edit rng)
+    entries = times[..size - 1]
+    newcomer = times[size - 1]
+    if times.any(a => times.any(b => a < b)) {
+      expect_refused(times)
+      expect_newcomers_refused(times, [F64(rng.below(10))])
+      expect_newcomers_refused(entries, [newcomer])
+      expect_newcomers_refused(entries, [entries[0], newcomer])
+    } else {
+      expect ranking.ranks(times, by_hand, :dense) == List.filled(size, some(Rank(1)))
+      expect ranking.newcomer_ranks(entries, [newcomer], by_hand, :dense) == [1]
+    }
+  }
 }
