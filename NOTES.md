@@ -1,7 +1,7 @@
 # Notes
 
 ## Open questions
-**Who should give way when rounding to the coin would pay a tie less than a worse entry?** The ticket "Round a tie's shares to the smallest coin" rounds a tie's shares down, and pays an entry that ties with nobody as listed. So if the scores 1, 1, 2 play for 19, 18, 17 with a coin of 10, it gives 10, 10, 17, which breaks rule 13. The ticket doesn't lift that rule, so it's kept: there the tie is only rounded down as far as that worse entry's prize, which gives 17, 17, 17. That isn't a multiple of the coin, but it's a sum that has to be handed over anyway, and nobody gets less than was advertised. The other ways are to cut the worse entry's prize, to 10, 10, 10, or to drop rule 13 for coins. It never comes up if every prize is a multiple of the coin.
+**Who should give way when rounding to the coin would pay a tie less than a worse entry?** The ticket "Round a tie's shares to the smallest coin" rounds a tie's shares down, and pays an entry that ties with nobody as listed. So if the scores 1, 1, 2 play for 19, 18, 17 with a coin of 10, it gives 10, 10, 17, which breaks rule 14. The ticket doesn't lift that rule, so it's kept: there the tie is only rounded down as far as that worse entry's prize, which gives 17, 17, 17. That isn't a multiple of the coin, but it's a sum that has to be handed over anyway, and nobody gets less than was advertised. The other ways are to cut the worse entry's prize, to 10, 10, 10, or to drop rule 14 for coins. It never comes up if every prize is a multiple of the coin.
 
 ## Rules that must always hold
 These hold for any comparison that's consistent within each group.
@@ -19,12 +19,13 @@ These hold for any comparison that gives the same answer each time.
 9. In a group of up to 64 rankable entries, if I get ranks at all, equal entries have equal ones, except under ordinal, and a better entry is never behind a worse one.
 10. If `check_consistent` passes, the same is true of groups of any size.
 11. A refusal names rankable entries of one inconsistent group.
+12. A group that's only inconsistent through one entry that ties with everything is never ranked or paid, at any size, and nor is a newcomer to it.
 
 These hold for any comparison that's consistent within each group, and good prize lists.
 
-12. In each group, what's paid and what's unpaid add up to exactly its list's total, and none of those amounts is negative.
-13. Among a group's eligible entries, a better one is never paid less than a worse one. Equal ones are paid the same under `:equal` and `:coin`, and within one unit under `:spread`.
-14. A newcomer is told the amount that it would really get.
+13. In each group, what's paid and what's unpaid add up to exactly its list's total, and none of those amounts is negative.
+14. Among a group's eligible entries, a better one is never paid less than a worse one. Equal ones are paid the same under `:equal` and `:coin`, and within one unit under `:spread`.
+15. A newcomer is told the amount that it would really get.
 
 ## Other rules
 - A group key of none is a group like any other.
@@ -32,5 +33,6 @@ These hold for any comparison that's consistent within each group, and good priz
 - A newcomer whose group has no entries is first in it.
 - An inconsistent comparison that's noticed fails the whole call, even if only one group shows it. For newcomers, only the groups that they join are looked at.
 - If a newcomer's group is inconsistent and has more than 64 rankable entries with it added, the newcomer may be refused though `ranks` would take it, or the other way round.
+- For rule 12, a newcomer counts as one of its group. Above 64, an entry of a group that's all one tie is only sure to be noticed if it also ties with every newcomer that joins the group in that call.
 - A group's prize list is asked for once in a call, and is checked even if none of its entries or newcomers is eligible.
 - A newcomer is the last of its tie, so it never gets an odd unit, and is told the same under `:equal` and `:spread`.

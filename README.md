@@ -48,7 +48,8 @@ The comparison has to be *consistent*: it puts the rankable entries of each grou
 
 **An inconsistent comparison** fails the whole call with `InconsistentComparison`, if it's noticed. Its two indexes, which may be the same, name rankable entries of one inconsistent group. Newcomers are numbered on from the last entry.
 - **In a group of up to 64 rankable entries, it's always noticed,** since every pair is tried. Unrankable entries and other groups don't count towards the 64. A newcomer counts itself, but no other newcomer.
-- **In a larger group, it can be missed.** Each entry and newcomer is only checked against a few of its neighbors, so equal entries can get different ranks, a better one can rank behind a worse one, and a newcomer can be refused or placed elsewhere once it's added. Among 65, a circle of three can be ranked 1, 2, 3, and if "within one" is a tie, 2, 1 and 3 can all come first.
+- **At any size, one entry that ties with everything is noticed,** if the others are consistent without it and don't all tie. A NaN does that if you compare with `<` and `>`, and call the rest a tie. Newcomers count here too, as that entry or as the one that differs. **Two or more such entries can be missed** above 64: NaN, 1, 2, … 63, NaN all come first. `lower_wins` and `higher_wins` leave NaNs unranked instead.
+- **Otherwise, in a larger group, it can be missed.** Each entry and newcomer is only checked against a few others, so equal entries can get different ranks, a better one can rank behind a worse one, and a newcomer can be refused or placed elsewhere once it's added. Among 65, a circle of three can be ranked 1, 2, 3, and if "within one" is a tie, 2, 1 and 3 can all come first.
 - **To be sure at any size,** call `ranking.check_consistent(runners, faster)`, with the `group` that you rank by. It returns nothing, and fails exactly if some group is inconsistent. To check a newcomer, add it to the entries.
 
 **A rank** is an exact decimal that prints as 2 or 2.5. Ordinal ranks break a tie by the order of your list.
@@ -114,10 +115,14 @@ Rounding never leaves a better entry with less than a worse one: it stops at the
 
 Both calls refuse an inconsistent comparison just when ranking the same entries or newcomers would. So ineligible entries are checked too, and count towards the 64.
 
+**Before you pay a group of more than 64 by a comparison that you wrote by hand, call `check_consistent`,** with any newcomer added to the entries. Neither call tries every pair there, so an inconsistent comparison can hand out money wrongly, with no warning.
+
 ## What it costs
 A call sorts once, and then each newcomer takes a binary search. Ranking a million entries takes about half a second.
 
 Trying every pair of n entries takes n × (n − 1) more comparisons, which is 4,032 for a group of 64. With Int scores, that about doubles the time to rank such a group. A newcomer to a small group takes two more comparisons for each entry there.
+
+In a larger group, looking for an entry that ties with everything takes one more comparison for each entry in first place. If the whole group ties, the first newcomer that doesn't join the tie takes another for each.
 
 `check_consistent` pays that for every group. With Int scores, one group of 10,000 takes about 0.1 s, and one of 100,000 about 14 s. Its memory only grows in step with the number of entries.
 
@@ -154,6 +159,7 @@ Prizes, if no list is bad:
 - A call that answers gives none for exactly the unrankable entries or newcomers.
 - `ranks`, `percentiles`, `tiers`, `standings` and `prizes` fail if a group of up to 64 is inconsistent.
 - The three calls for newcomers fail if a newcomer's group, with it alone added, has up to 64 and is inconsistent.
+- At any size, `ranks`, `percentiles`, `tiers`, `standings` and `prizes` fail if one entry ties with all of its group both ways round, and the others are consistent but don't all tie. So do the three calls for newcomers, if a rankable newcomer joins such a group.
 - `check_consistent` passes exactly if every group is consistent, however large.
 - When `standings`, `prizes` or `check_consistent` refuses a comparison, it names rankable entries of one inconsistent group.
 - If `ranks` answers, then in each group of up to 64, a better entry ranks ahead of a worse one, and equal entries get equal ranks, except under ordinal.
@@ -169,12 +175,13 @@ Prizes, if no list is bad:
 - **If an inconsistent group of more than 64 goes unnoticed, its answers can be unfair.** Its prizes still add up, but a better entry can be ranked behind a worse one, or paid less. That call's percentiles, tiers and newcomers aren't proved right in its other groups either. `check_consistent` rules this out.
 
 ## What's only tested
-- What the quick checks refuse in a group of more than 64. Each check has a case that it alone catches.
+- What else the quick checks refuse in a group of more than 64. Each check has a case that it alone catches.
+- That in a large group, a newcomer is refused if it's the one that ties with everything, or if it's the only one that differs in a group with such an entry.
 - That a refusal of newcomers names rankable entries or newcomers of one inconsistent group.
 - That in a group of more than 64, the two calls for prizes refuse just what ranking does, and that at any size they give the same indexes as ranking.
 - That `payout.unpaid` has each group once, in order, and no others. That only the lists which are needed are asked for, once each, and that `newcomer_prizes` only asks who's eligible in the groups that newcomers join.
 - That `Coin.of` refuses a coin below 1.
-- How many comparisons it takes to try every pair.
+- How many comparisons it takes to try every pair, or to place many newcomers around one large tie.
 - That in a large group, near misses, as in "within one is a tie", are either refused or ranked without parting equal scores or putting a better one behind. That's only tried on every list of up to five scores from 0 to 4, followed by 65 that are far apart, with competition ranks. Ordinal ranks and `:split` can put a better score behind inside such a tie.
 - That in a large group, a newcomer is refused if it makes a chain of near misses out of distinct scores. That's tried with up to four such scores. A repeated score can hide the chain.
 - That a comparison which answers at random causes no panic.

@@ -6,13 +6,14 @@
 // rankable ones.
 //
 // A group of up to 64 rankable entries, counting a newcomer, fails the call exactly if the
-// comparison is inconsistent in it. A larger group only gets quick checks, so see
+// comparison is inconsistent in it. A larger group only gets quick checks. They always notice one
+// entry that ties with all the others though those differ, but can miss two, so see
 // `check_consistent`.
 
 pub module
 
 part parts/comparison, parts/definitions, parts/lineup, parts/pairs, parts/prize_definitions
-part parts/purse, parts/standing, parts/tier
+part parts/purse, parts/standing, parts/tier, parts/wildcards
 part proofs/coins, proofs/counting, proofs/fair_prizes, proofs/lineup, proofs/newcomer
 part proofs/newcomer_prizes
 part proofs/pairs
@@ -20,6 +21,7 @@ part proofs/percentile
 part proofs/prizes
 part proofs/purse
 part proofs/tier
+part proofs/wildcards
 
 // Returns each entry's rank.
 pub fn ranks<Entry, Group: Key + Copy>(
@@ -115,6 +117,11 @@ pub fn standings<Entry, Group: Key + Copy>(
       }
     }
 
+    invariant every done, _ in groups {
+      _rest.has(done)
+        or not are_spoiled(entries, members_of(entries, done, compare, group), compare)
+    }
+
     proof members_are_listed(entries, key, compare, group)
     proof if orders_each_group(entries, compare, group) {
       group_has_one_order(entries, key, compare, group)
@@ -183,7 +190,7 @@ pub fn newcomer_standings<Entry, Group: Key + Copy>(
   }
 
   groups = members_by_group(entries, compare, group)
-  var lineups = Map<Group, Lineup>(), found = List<Standing?>()
+  var lineups = Map<Group, Lineup>(), tried = Set<Group>(), found = List<Standing?>()
   for index, newcomer in newcomers {
     invariant marks_unrankable(found, newcomers[..index], compare)
     invariant every _, lineup in lineups { lineup.is_in_range(entries.size) }
@@ -202,6 +209,14 @@ pub fn newcomer_standings<Entry, Group: Key + Copy>(
     invariant every done in 0..index { fits_in_if_small(entries, newcomers[done], compare, group) }
     invariant every key, lineup in lineups {
       lineup.is_checked_if_small(entries, members_of(entries, key, compare, group), compare)
+    }
+
+    invariant every done in newcomers[..index] {
+      not has_a_spoiled_group(entries, done, compare, group)
+    }
+
+    invariant every key, _ in lineups {
+      not are_spoiled(entries, members_of(entries, key, compare, group), compare)
     }
 
     if not is_rankable(newcomer, compare) {
@@ -223,6 +238,15 @@ pub fn newcomer_standings<Entry, Group: Key + Copy>(
     }
 
     standing = lineup.standing_of_newcomer(entries, newcomer, entries.size + index, compare)
+    lineup.check_outsider(
+      entries,
+      newcomer,
+      entries.size + index,
+      standing,
+      key,
+      edit tried,
+      compare,
+    )
     proof if can_be_placed {
       positions_are_counts(
         entries,
@@ -248,6 +272,9 @@ pub fn newcomer_standings<Entry, Group: Key + Copy>(
 // Shares out each group's prize list, which has whole amounts, first place first. Those who tie
 // pool their places' prizes. An ineligible entry gets 0 and takes up no prize place. `prize_list`
 // is given a group's key, so without groups, write `_ => [100, 50]`.
+//
+// In a group of more than 64, this doesn't try every pair. So if you wrote the comparison by hand,
+// call `check_consistent` first.
 pub fn prizes<Entry, Group: Key + Copy>(
   entries: [Entry],
   compare: fn(Entry, Entry) -> Comparison,
@@ -345,6 +372,11 @@ pub fn prizes<Entry, Group: Key + Copy>(
         }
     }
 
+    invariant every done, _ in groups {
+      _rest.has(done)
+        or not are_spoiled(entries, members_of(entries, done, compare, group), compare)
+    }
+
     spec before = amounts
     proof members_are_listed(entries, key, compare, group)
     lineup = checked_lineup(entries, members, members.size, compare)
@@ -398,6 +430,9 @@ pub fn prizes<Entry, Group: Key + Copy>(
 
 // Returns the amount that each newcomer would get if it alone were added after the last entry. Only
 // the groups that rankable newcomers join are sorted, and only their lists are asked for.
+//
+// As with `prizes`, call `check_consistent` first if a group is large and you wrote the comparison
+// by hand. To check a newcomer, add it to the entries.
 pub fn newcomer_prizes<Entry, Group: Key + Copy>(
   entries: [Entry],
   newcomers: [Entry],
@@ -440,7 +475,7 @@ pub fn newcomer_prizes<Entry, Group: Key + Copy>(
   }
 
   groups = members_by_group(entries, compare, group)
-  var contests = Map<Group, Contest>(), amounts = List<Int?>()
+  var contests = Map<Group, Contest>(), tried = Set<Group>(), amounts = List<Int?>()
   for index, newcomer in newcomers {
     invariant marks_unrankable(amounts, newcomers[..index], compare)
     invariant every _, contest in contests { contest.is_in_range(entries.size) }
@@ -476,6 +511,14 @@ pub fn newcomer_prizes<Entry, Group: Key + Copy>(
         and counts_the_eligible(contest.purse.taken, entries, contest.lineup.order, is_eligible)
     }
 
+    invariant every done in newcomers[..index] {
+      not has_a_spoiled_group(entries, done, compare, group)
+    }
+
+    invariant every key, _ in contests {
+      not are_spoiled(entries, members_of(entries, key, compare, group), compare)
+    }
+
     if not is_rankable(newcomer, compare) {
       amounts.push(none)
       continue
@@ -499,6 +542,15 @@ pub fn newcomer_prizes<Entry, Group: Key + Copy>(
 
     // An ineligible newcomer is placed too, so that it's refused whenever its rank would be.
     standing = contest.lineup.standing_of_newcomer(entries, newcomer, entries.size + index, compare)
+    contest.lineup.check_outsider(
+      entries,
+      newcomer,
+      entries.size + index,
+      standing,
+      key,
+      edit tried,
+      compare,
+    )
     amount = if is_eligible(newcomer) {
       contest.purse.share_of_newcomer(standing, odd_units)
     } else {

@@ -26,6 +26,10 @@ fn checked_lineup<Entry>(
     succeeds and result.is_of(entries, members, compare)
   }
 
+  claim if succeeds and are_members(entries, members, compare) {
+    not are_spoiled(entries, members, compare)
+  }
+
   claim if succeeds and group_size <= 64 {
     have_one_order(entries, members, compare)
       and result.agrees_up_to(result.order.size, entries, compare)
@@ -36,7 +40,17 @@ fn checked_lineup<Entry>(
   }
 
   lineup = line_up(entries, members, compare)
-  if is_small_group(group_size) { lineup.check_every_pair(entries, compare) }
+  if is_small_group(group_size) {
+    lineup.check_every_pair(entries, compare)
+    proof one_order_is_not_spoiled(entries, members, compare)
+  } else {
+    proof same_members_have_one_order(entries, members, lineup.order, compare)
+    lineup.check_first_tie(entries, compare)
+    proof if are_members(entries, members, compare) {
+      tried_lineup_is_not_spoiled(entries, members, lineup, compare)
+    }
+  }
+
   lineup
 }
 
@@ -53,6 +67,11 @@ fn line_up<Entry>(
 
   claim if have_one_order(entries, members, compare) and are_members(entries, members, compare) {
     succeeds and result.is_of(entries, members, compare)
+  }
+
+  claim if succeeds {
+    are_ties(entries, result.order, result.bounds, compare)
+      and lose_after_first_tie(entries, result.order, result.bounds, result.order.size, compare)
   }
 
   claim if succeeds { tie_with_themselves(entries, result.order, compare) }
@@ -85,6 +104,10 @@ fn find_ties<Entry>(
   claim if succeeds { are_bounds(result, order.size) }
 
   claim if succeeds { are_ties(entries, order, result, compare) }
+  claim if succeeds {
+    lose_after_first_tie(entries, order, result, order.size, compare)
+  }
+
   claim if have_one_order(entries, order, compare) and is_in_order(entries, order, compare) {
     succeeds
   }
@@ -96,6 +119,7 @@ fn find_ties<Entry>(
   for at, index in order {
     invariant are_bounds(bounds, start)
     invariant are_ties(entries, order, bounds, compare)
+    invariant lose_after_first_tie(entries, order, bounds, at, compare)
     invariant 0 <= start < max(at, 1)
     invariant every done in start..at {
       between(entries, order[start], order[done], compare) == :tied

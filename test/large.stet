@@ -12,6 +12,7 @@ fn main() {
   for tie_size in [1, 1000, size] { check_ties(scores, tie_size) }
   for groups in [100, size / 64, size] { check_groups(scores, groups) }
   check_newcomers(scores)
+  check_newcomers_to_one_tie(scores)
   for odd_units in [OddUnitRule.equal, :spread] { check_one_pool(odd_units) }
   check_one_pool_in_coins()
   check_pairs_in_coins()
@@ -38,6 +39,14 @@ fn check_groups(scores: [Int], groups: Divisor) {
 fn check_newcomers(scores: [Int]) {
   ranks = ranking.newcomer_ranks(scores, scores, (a, b) => lower_wins(a, b), :fractional)
   if ranks != scores.map(score => some(Rank(score) + 1.5)) { panic("wrong ranks for newcomers") }
+}
+
+// Only the first newcomer that doesn't join the tie is tried against all of it.
+fn check_newcomers_to_one_tie(scores: [Int]) {
+  ranks = ranking.newcomer_ranks(List.filled(size, 7), scores, lower, :dense)
+  if ranks != scores.map(score => some(Rank(1 + Int(score > 7)))) {
+    panic("wrong ranks for newcomers to one tie")
+  }
 }
 
 fn lower(a: Int, b: Int) -> ranking.Comparison { lower_wins(a, b) }

@@ -47,6 +47,14 @@ test "in a large group, the first of a tie has to beat each entry that joins the
   expect_group_refused(Slip { first, second, answer: each(:tied, :worse, :incomparable) })
 }
 
+test "in a large group, each entry of the first tie has to beat the last entry" {
+  expect_group_refused(Slip {
+    first: each(0, 1, 2),
+    second: 422,
+    answer: each(:tied, :worse, :incomparable),
+  })
+}
+
 test "in a large group, a newcomer has to tie with itself" {
   slip = Slip { first: 205, second: 205, answer: each(:better, :worse) }
   expect_newcomer_refused(205, slip, refusal_of(205, 205))

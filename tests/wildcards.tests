@@ -125,3 +125,37 @@ test "at any size, a field with a NaN is refused just if its other times differ,
     }
   }
 }
+
+test "each group of equal times is searched for a NaN, and not just the first that's joined" {
+  runners =
+    List.filled(70, (1, 5.0)) + with_time_at(30, nan, List.filled(69, 5.0)).map(time => (2, time))
+  expect ranking.newcomer_ranks(
+    runners,
+    [(1, 6.0), (2, 6.0)],
+    (a, b) => by_hand(a.1, b.1),
+    :competition,
+    it => it.0,
+  ) fails InconsistentComparison { first: 100, second: 141 }
+}
+
+fn counted(a: F64, b: F64, edit asked: Int) -> Comparison {
+  asked += 1
+  by_hand(a, b)
+}
+
+test "a group of equal times is searched once, however many newcomers join it" {
+  var asked = 0
+  _ = ranking.newcomer_standings(
+    List.filled(1000, 5.0),
+    up_to(1000),
+    (a, b) => counted(a, b, edit asked),
+  )
+  expect asked <= 20 * 1000
+}
+
+// README.md warns of this. Every entry ties with both ends of the lineup.
+test "two NaNs in a large group can be missed, but not by `check_consistent`" {
+  times = [nan] + up_to(63) + [nan]
+  expect ranking.ranks(times, by_hand, :competition) == List.filled(65, some(Rank(1)))
+  expect ranking.check_consistent(times, by_hand) fails InconsistentComparison { .. }
+}
