@@ -93,3 +93,35 @@ test "a coin is at least 1" {
   expect Coin.of(each(0, -5)) is none
   expect Coin.of(1) == 1
 }
+
+test "a tie isn't rounded below the prize of the last place that it covers" {
+  list = [1000, 750, 625]
+  expect share_out(pros([1, 2, 3]), list, :coin(500)) == ([1000, 750, 625], [0])
+  expect share_out(pros([1, 2, 2]), list, :coin(500)) == ([1000, 625, 625], [125])
+  expect share_out(pros([1, 1, 2]), list, :coin(500)) == ([750, 750, 625], [250])
+  expect share_out(pros([1, 1, 1]), list, :coin(500)) == ([625, 625, 625], [500])
+}
+
+test "a last place that's past the end of the list doesn't hold a share up" {
+  list = [1000, 750, 625]
+  expect share_out(pros([1, 1, 1, 1]), list, :coin(500)) == ([500, 500, 500, 500], [375])
+  expect share_out(pros([1, 2, 2, 2]), list, :coin(500)) == ([1000, 0, 0, 0], [1375])
+}
+
+test "a newcomer's share is held up by the last place that its tie would cover" {
+  expect would_get(pros([1, 2]), pros([0, 1, 2, 3]) + [amateur(2)], [1000, 750, 625], 500)
+    == [1000, 750, 625, 625, 0]
+}
+
+test "only eligible entries count towards a tie's last place" {
+  golfers = [pro(70), amateur(70), pro(70), pro(none), pro(72)]
+  list = [1000, 601, 400, 200]
+  expect share_out(golfers, list, :coin(250)) == ([750, 0, 750, none, 400], [301])
+  expect share_out(golfers, list, :coin(each(500, 1000))) == ([601, 0, 601, none, 400], [599])
+}
+
+test "the last place holds a share up whether or not anyone comes behind" {
+  expect share_out(pros([4, 4, 4]), [125, 125, 125], :coin(10)) == ([125, 125, 125], [0])
+  expect share_out(pros([1, 1, 2]), [19, 18, 17], :coin(10)) == ([18, 18, 17], [1])
+  expect share_out(pros([1, 1, 2, 2]), [19, 18, 17, 16], :coin(10)) == ([18, 18, 16, 16], [2])
+}
