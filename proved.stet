@@ -503,6 +503,40 @@ pub fn is_told_its_real_prize(
   told == prizes(entries + [newcomers[index]], lists, odd_units).amounts[entries.size]
 }
 
+// Pays the entries, and then pays them again with one of them improved.
+pub fn is_not_paid_less_for_improving(
+  entries: [Entry],
+  index: Size,
+  better: Entry,
+  lists: Map<Int, List<Int>>,
+  odd_units: OddUnitRule,
+) -> Bool {
+  spec can_be_paid = improves(entries, index, better) and have_good_lists(entries, lists)
+
+  require index < entries.size
+  claim if can_be_paid { succeeds and result }
+
+  var improved = copy entries
+  improved[index] = better
+  was_paid = prizes(entries, lists, odd_units).amounts[index]
+  is_paid = prizes(improved, lists, odd_units).amounts[index]
+  was_paid is some(before) and is_paid is some(after) and after >= before
+}
+
+// `better` beats the entry at this index, and has its group and its eligibility. The comparison is
+// consistent with either of them in that place, and with both in the group.
+spec fn improves(entries: [Entry], index: Int, better: Entry) -> Bool {
+  entry = entries.get(index) else return false
+  compare(better, entry) == :better
+    and compare(entry, entry) != :incomparable
+    and compare(better, better) != :incomparable
+    and better.group == entry.group
+    and better.is_eligible == entry.is_eligible
+    and ranking.orders_each_group(entries, compare, group)
+    and ranking.orders_each_group(entries.with_item_at(index, better), compare, group)
+    and ranking.fits_in(entries, better, compare, group)
+}
+
 // One order across all the entries meets the condition of the claims above, under any grouping.
 pub proof fn one_order_is_enough(entries: [Entry], newcomer: Entry) {
   claim if ranking.is_consistent(entries, compare) {

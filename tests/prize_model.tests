@@ -197,3 +197,28 @@ test "under any coin, a faster racer is never paid less, and equal ones are paid
     }
   }
 }
+
+fn amounts_of(racers: [Racer], lists: [List<Int>], odd_units: OddUnitRule) -> List<Int?> {
+  ranking.prizes(
+    racers,
+    faster,
+    heat => lists[heat],
+    odd_units,
+    it => it.heat,
+    it => not it.is_guest,
+  ).amounts
+}
+
+test "under any rule, a racer who gets faster is never paid less" (racers: List<Racer>, seed: u64) {
+  lists = draw_lists(seed, 6)
+  odd_units: OddUnitRule = each(:equal, :spread, :coin(2), :coin(300), :coin(10.pow(17)))
+  before = amounts_of(racers, lists, odd_units)
+  for index, racer in racers {
+    (some(own_time), some(was_paid)) = (racer.seconds, before[index]) else continue
+    for time in 0..own_time {
+      var improved = copy racers
+      improved[index].seconds = Seconds.of(time)
+      expect amounts_of(improved, lists, odd_units)[index] is some(paid) and paid >= was_paid
+    }
+  }
+}
