@@ -1,7 +1,7 @@
 # Notes
 
 ## Open questions
-**Who should give way when rounding to the coin would pay a tie less than a worse entry?** The ticket "Round a tie's shares to the smallest coin" rounds a tie's shares down, and pays an entry that ties with nobody as listed. So if the scores 1, 1, 2 play for 19, 18, 17 with a coin of 10, it gives 10, 10, 17, which breaks rule 14. The ticket doesn't lift that rule, so it's kept: there the tie is only rounded down as far as that worse entry's prize, which gives 17, 17, 17. That isn't a multiple of the coin, but it's a sum that has to be handed over anyway, and nobody gets less than was advertised. The other ways are to cut the worse entry's prize, to 10, 10, 10, or to drop rule 14 for coins. It never comes up if every prize is a multiple of the coin.
+None.
 
 ## Rules that must always hold
 These hold for any comparison that's consistent within each group.
@@ -26,6 +26,7 @@ These hold for any comparison that's consistent within each group, and good priz
 13. In each group, what's paid and what's unpaid add up to exactly its list's total, and none of those amounts is negative.
 14. Among a group's eligible entries, a better one is never paid less than a worse one. Equal ones are paid the same under `:equal` and `:coin`, and within one unit under `:spread`.
 15. A newcomer is told the amount that it would really get.
+16. If my score gets better and nothing else changes, I'm never paid less, under any rule for odd units.
 
 ## Other rules
 - A group key of none is a group like any other.

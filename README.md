@@ -103,7 +103,7 @@ That prints Ada 0, Ben 800, Dev 800, Emi 400, and 201 unpaid. Cleo is unrankable
 
 **To pay in cash,** name your smallest coin in the list's units, as in `:coin(250)`. A tie's shares are then rounded down to a multiple of it, and what's cut off stays unpaid. An entry that ties with no other eligible one gets its prize as listed, multiple or not. So Ben and Dev would get 750 and Emi 400, with 301 unpaid. `:coin(1)` pays what `:equal` does. A coin below 1 panics, so check one from outside with `Coin.of`.
 
-Rounding never leaves a better entry with less than a worse one: it stops at the prize of the next entry that's paid as listed. With `:coin(500)`, Ben and Dev would get 500, but with `:coin(1000)` they'd get Emi's 400, and not 0. That's the only time that a tie's share isn't a multiple of the coin, and it can't happen if every prize is one.
+Rounding stops at the prize of the last place that the tie covers, so a better entry never gets less than a worse one, and improving a score never costs money. With `:coin(500)` or `:coin(1000)`, Ben and Dev would get second place's 601, and not 500 or 0. That's the only time that a tie's share isn't a multiple of the coin, and it can't happen if every prize is one.
 
 **An ineligible entry** gets 0, takes up no prize place and has no share in a tie. Without `is_eligible`, everyone is eligible. It's only asked about rankable entries.
 
@@ -151,7 +151,8 @@ Prizes, if no list is bad:
 - Each entry gets just the share that the rules above give it, counting only the eligible, rankable entries of its own group.
 - Among a group's eligible entries, a better one is never paid less than a worse one. Equal ones are paid the same under `:equal` and `:coin`, and within one unit under `:spread`.
 - Under `:coin`, an eligible entry that ties with no other eligible one gets its listed prize.
-- Under `:coin`, a tie's share is a multiple of the coin, or else the prize of a worse entry that's paid as listed. It's never more than under `:equal`, and never a whole coin less.
+- Under `:coin`, a tie's share is at least the prize of the last place that it covers, and is either that prize or a multiple of the coin. It's never more than under `:equal`, and never a whole coin less.
+- If a rankable entry is replaced by a better one, with the same group and eligibility, it isn't paid less, under any rule for odd units. The comparison has to be consistent with either of the two in that place, and with both in the group.
 - A newcomer is told the amount that `prizes` gives it once it's added.
 
 ### Even if the comparison is inconsistent

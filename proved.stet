@@ -518,6 +518,23 @@ pub fn is_not_paid_less_for_improving(
 
   var improved = copy entries
   improved[index] = better
+  proof if can_be_paid {
+    rivals = members(entries, better.group)
+    list = lists.get(better.group) else []
+    ranking.members_are_listed(entries, better.group, compare, group)
+    ranking.newcomer_joins(entries, better, compare, group)
+    filter_same(
+      range_list(0, entries.size),
+      other => ranking.is_member(improved, other, better.group, compare, group),
+      other => ranking.is_member(entries, other, better.group, compare, group),
+    )
+    prove members(improved, better.group) == rivals
+    prove have_good_lists(improved, lists)
+    ranking.improving_never_costs(
+      entries, rivals, index, better, list, odd_units, compare, is_eligible,
+    )
+  }
+
   was_paid = prizes(entries, lists, odd_units).amounts[index]
   is_paid = prizes(improved, lists, odd_units).amounts[index]
   was_paid is some(before) and is_paid is some(after) and after >= before

@@ -14,7 +14,7 @@ pub module
 
 part parts/comparison, parts/definitions, parts/lineup, parts/pairs, parts/prize_definitions
 part parts/purse, parts/standing, parts/tier, parts/wildcards
-part proofs/coins, proofs/counting, proofs/fair_prizes, proofs/lineup, proofs/newcomer
+part proofs/counting, proofs/fair_prizes, proofs/lineup, proofs/newcomer
 part proofs/newcomer_prizes
 part proofs/pairs
 part proofs/percentile
@@ -381,7 +381,7 @@ pub fn prizes<Entry, Group: Key + Copy>(
     proof members_are_listed(entries, key, compare, group)
     lineup = checked_lineup(entries, members, members.size, compare)
     prove is_member(entries, members[0], key, compare, group)
-    purse = Purse.new(prize_list(key), entries, lineup, odd_units, is_eligible)
+    purse = Purse.new(prize_list(key), entries, lineup, is_eligible)
     amount = purse.pay(lineup, odd_units, edit amounts)
     prove every index in 0..entries.size {
       lineup.order.has(index) == is_member(entries, index, key, compare, group)
@@ -479,7 +479,6 @@ pub fn newcomer_prizes<Entry, Group: Key + Copy>(
   for index, newcomer in newcomers {
     invariant marks_unrankable(amounts, newcomers[..index], compare)
     invariant every _, contest in contests { contest.is_in_range(entries.size) }
-    invariant every _, contest in contests { contest.purse.suits(contest.lineup.bounds, odd_units) }
     invariant if can_be_placed {
       every done in 0..index {
         if amounts[done] is some(told) {
@@ -531,7 +530,7 @@ pub fn newcomer_prizes<Entry, Group: Key + Copy>(
     contest = contests.get_or_insert_by(key, () => {
       members: [Int] = groups.get(key) else []
       lineup = checked_lineup(entries, members, members.size + 1, compare)
-      purse = Purse.new(prize_list(key), entries, lineup, odd_units, is_eligible)
+      purse = Purse.new(prize_list(key), entries, lineup, is_eligible)
       Contest { lineup, purse }
     })
 

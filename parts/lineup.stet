@@ -199,7 +199,6 @@ fn Lineup.standing_of_newcomer<Entry>(
       and @bounds[result.distinct_ahead] == result.ahead
       and result.ahead + result.tied_earlier + result.behind == @order.size
       and result.tied_later == 0
-      and @bounds.has(result.ahead + result.tied_earlier)
   }
 
   claim if succeeds { result.ahead + result.tied_earlier <= @order.size }

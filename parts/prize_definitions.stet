@@ -31,10 +31,17 @@ pub spec fn accounts_for(total: Int, amounts: [Int?], members: [Int], unpaid: In
 }
 
 // What one of a tie of `size` gets from its pool, if `earlier` of the tie were passed before it.
-pub spec fn share_of(pool: Int, size: Int, earlier: Int, odd_units: OddUnitRule) -> Int {
+// `last_prize` is that of the last place which the tie covers.
+pub spec fn share_of(
+  pool: Int,
+  last_prize: Int,
+  size: Int,
+  earlier: Int,
+  odd_units: OddUnitRule,
+) -> Int {
   opaque
   if size < 1 { return 0 }
-  if odd_units is :coin(coin) and size > 1 { return pool / size - pool / size % coin }
+  if odd_units is :coin(coin) { return max(last_prize, pool / size - pool / size % coin) }
   if odd_units == :spread and earlier < pool % size { pool / size + 1 } else { pool / size }
 }
 
@@ -54,7 +61,8 @@ pub spec fn share_of_places(
   earlier: Int,
   odd_units: OddUnitRule,
 ) -> Int {
-  share_of(worth_of(list, ahead + size) - worth_of(list, ahead), size, earlier, odd_units)
+  pool = worth_of(list, ahead + size) - worth_of(list, ahead)
+  share_of(pool, prize_after(list, ahead + size - 1), size, earlier, odd_units)
 }
 
 pub spec fn is_eligible_at<Entry: Exact>(
@@ -74,72 +82,6 @@ pub spec fn contenders_among<Entry: Exact>(
   members.filter(index => is_eligible_at(entries, index, is_eligible))
 }
 
-// The contender at this index is worse than `entry`, and ties with no other.
-pub spec fn is_lone_behind<Entry: Exact>(
-  entries: [Entry],
-  contenders: [Int],
-  index: Int,
-  entry: Entry,
-  compare: fn(Entry, Entry) -> Comparison,
-) -> Bool {
-  versus(entries, index, entry, compare) == :worse
-    and count_that_are(:tied, entries, contenders, entries[index], compare) == 1
-}
-
-// How many prize places come before those of the contender at this index.
-pub spec fn places_before<Entry: Exact>(
-  entries: [Entry],
-  contenders: [Int],
-  index: Int,
-  compare: fn(Entry, Entry) -> Comparison,
-) -> Int {
-  if not (0 <= index < entries.size) { return 0 }
-  count_that_are(:better, entries, contenders, entries[index], compare)
-}
-
-// How many prize places come before the best of the lone contenders behind `entry`, if it has any.
-pub spec fn next_lone_place<Entry: Exact>(
-  entries: [Entry],
-  contenders: [Int],
-  entry: Entry,
-  compare: fn(Entry, Entry) -> Comparison,
-) -> Int? {
-  opaque
-
-  claim every other in contenders {
-    if is_lone_behind(entries, contenders, other, entry, compare) {
-      result is some(ahead) and ahead <= places_before(entries, contenders, other, compare)
-    }
-  }
-
-  claim if result is some(ahead) {
-    any other in contenders {
-      is_lone_behind(entries, contenders, other, entry, compare)
-        and ahead == places_before(entries, contenders, other, compare)
-    }
-  }
-
-  lone = contenders.filter(other => is_lone_behind(entries, contenders, other, entry, compare))
-  least_of(lone.map(other => places_before(entries, contenders, other, compare)))
-}
-
-// This is `min` for a proof's lists, which have no limits.
-spec fn least_of(numbers: [Int]) -> Int? {
-  claim if result is some(least) {
-    numbers.has(least) and every number in numbers { least <= number }
-  } else {
-    numbers.size == 0
-  }
-
-  last = numbers.last() else return none
-  min(least_of(numbers[..numbers.size - 1]) else last, last)
-}
-
-// Rounding to a coin stops at the prize of the next lone contender.
-pub spec fn least_due(list: [Int], next_lone: Int?, odd_units: OddUnitRule) -> Int {
-  if odd_units is :coin(_) and next_lone is some(ahead) { prize_after(list, ahead) } else { 0 }
-}
-
 // What the rules give the member at this index.
 pub spec fn prize_due<Entry: Exact>(
   entries: [Entry],
@@ -156,8 +98,7 @@ pub spec fn prize_due<Entry: Exact>(
   ahead = count_that_are(:better, entries, contenders, entries[index], compare)
   size = count_that_are(:tied, entries, contenders, entries[index], compare)
   earlier = count_tied_before(index, entries, contenders, entries[index], compare)
-  next_lone = next_lone_place(entries, contenders, entries[index], compare)
-  max(share_of_places(list, ahead, size, earlier, odd_units), least_due(list, next_lone, odd_units))
+  share_of_places(list, ahead, size, earlier, odd_units)
 }
 
 // What the rules give a rankable newcomer, once it's the last of the entries.

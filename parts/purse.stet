@@ -9,8 +9,9 @@ pub type Coin = Int where it >= 1
 pub type OddUnitRule =
   | equal   // They stay unpaid.
   | spread  // They go one each to the tie's earliest eligible entries.
-  // A tie's shares are rounded down to a multiple of the coin, but never below the prize of a worse
-  // entry that ties with no other. Such an entry is paid as listed. What's cut off stays unpaid.
+  // A tie's shares are rounded down to a multiple of the coin, but never below the prize of the
+  // last place that it covers. So an entry that ties with no other is paid as listed. What's cut
+  // off stays unpaid.
   | coin(Coin)
 
 pub data Payout<Group> {
@@ -43,17 +44,12 @@ type Purse {
   totals: List<Int>,
   // taken[n] is how many prize places the lineup's first n entries take up.
   taken: List<Int>,
-  // An eligible entry is *lone* if it ties with no other eligible one. If a tie ends at position n,
-  // next_lone[n] is how many prize places come before the first lone entry behind it. Only `coin`
-  // needs this, so it's empty under the other rules.
-  next_lone: List<Int?>,
 }
 
 fn Purse.new<Entry>(
   prize_list: [Int],
   entries: [Entry],
   lineup: Lineup,
-  odd_units: OddUnitRule,
   is_eligible: fn(Entry) -> Bool,
 ) -> Purse fails BadPrizeList {
   spec order = lineup.order
@@ -67,7 +63,6 @@ fn Purse.new<Entry>(
   }
 
   claim if succeeds { result.holds(prize_list) }
-  claim if succeeds { result.suits(lineup.bounds, odd_units) }
   claim if succeeds {
     counts_the_eligible(result.taken, entries, order, is_eligible)
   }
@@ -75,13 +70,7 @@ fn Purse.new<Entry>(
   total = checked_total(prize_list)
   totals = running_totals(prize_list.first_items(lineup.order.size + 1))
   taken = places_taken(entries, lineup.order, is_eligible)
-  next_lone: List<Int?> = if odd_units is :coin(_) {
-    next_lone_places(lineup.bounds, taken)
-  } else {
-    []
-  }
-
-  purse = Purse { total, totals, taken, next_lone }
+  purse = Purse { total, totals, taken }
   proof purse_never_rises(purse, prize_list)
   purse
 }
@@ -141,23 +130,6 @@ fn places_taken<Entry>(
   taken
 }
 
-fn next_lone_places(bounds: [Int], taken: [Int]) -> List<Int?> {
-  proved require are_bounds(bounds, taken.size - 1) and are_running_counts(taken, taken.size - 1)
-
-  claim are_next_lone_places(result, bounds, taken, 0)
-
-  var next_lone = List<Int?>.filled(taken.size, none)
-  for tie in reverse 0..bounds.size - 1 {
-    invariant are_next_lone_places(next_lone, bounds, taken, tie)
-
-    start = bounds[tie]
-    end = bounds[tie + 1]
-    next_lone[start] = if taken[end] - taken[start] == 1 { taken[start] } else { next_lone[end] }
-  }
-
-  next_lone
-}
-
 // What the first `count` places are worth. Those past the end of the list add nothing.
 fn Purse.worth(self, count: Int) -> Int { @totals[min(count, @totals.size - 1)] }
 
@@ -169,29 +141,16 @@ fn Purse.share(self, ahead: Int, size: Int, earlier: Int, odd_units: OddUnitRule
     and 0 <= earlier < size
     and ahead + size <= @taken.size
 
-  claim result
-    == share_of(@total_up_to(ahead + size) - @total_up_to(ahead), size, earlier, odd_units)
+  claim result == @share_due(ahead, size, earlier, odd_units)
 
   pool = @worth(ahead + size) - @worth(ahead)
   match odd_units {
     :equal => pool / size
     :spread => pool / size + Int(earlier < pool % size)
-    :coin(coin) => if size == 1 { pool } else { pool / size / coin * coin }
-  }
-}
-
-// Returns the least that a share of the tie which ends at this position may be, so that no worse
-// entry is paid more. A newcomer, if one is `added`, moves those entries down a place.
-fn Purse.least_share(self, end: Int, odd_units: OddUnitRule, added: Int) -> Int {
-  proved require @is_in_range(@taken.size - 1) and 0 <= end < @taken.size and 0 <= added <= 1
-  proved require @can_round(odd_units)
-
-  claim result == @least_at(end, odd_units, added)
-
-  if odd_units is :coin(_) and @next_lone[end] is some(ahead) {
-    @worth(ahead + added + 1) - @worth(ahead + added)
-  } else {
-    0
+    :coin(coin) => {
+      last_prize = @worth(ahead + size) - @worth(ahead + size - 1)
+      max(pool / size / coin * coin, last_prize)
+    }
   }
 }
 
@@ -201,7 +160,6 @@ fn Purse.pay(self, lineup: Lineup, odd_units: OddUnitRule, edit amounts: [Int?])
   spec is_distinct = order.all_distinct(index => index)
 
   proved require lineup.is_in_range(amounts.size) and @is_in_range(order.size)
-  proved require @can_round(odd_units)
 
   claim amounts.size == (old amounts).size
   claim every index in 0..amounts.size {
@@ -241,7 +199,6 @@ fn Purse.pay(self, lineup: Lineup, odd_units: OddUnitRule, edit amounts: [Int?])
 // Returns the amount for this position of the lineup, whose tie has the positions start..end.
 fn Purse.amount_at(self, at: Int, start: Int, end: Int, odd_units: OddUnitRule) -> Int {
   proved require @is_in_range(@taken.size - 1) and 0 <= start <= at < end < @taken.size
-  proved require @can_round(odd_units)
 
   claim result == @due_at(at, start, end, odd_units)
 
@@ -249,8 +206,7 @@ fn Purse.amount_at(self, at: Int, start: Int, end: Int, odd_units: OddUnitRule) 
   if not is_eligible { return 0 }
 
   ahead = @taken[start]
-  share = @share(ahead, @taken[end] - ahead, @taken[at] - ahead, odd_units)
-  max(share, @least_share(end, odd_units, added: 0))
+  @share(ahead, @taken[end] - ahead, @taken[at] - ahead, odd_units)
 }
 
 // What's worked out once for a group, however many newcomers join it.
@@ -259,13 +215,11 @@ type Contest { lineup: Lineup, purse: Purse }
 // Returns the amount for an eligible newcomer, whose standing counts ineligible entries too.
 fn Purse.share_of_newcomer(self, standing: Standing, odd_units: OddUnitRule) -> Int {
   proved require @is_in_range(@taken.size - 1)
-  proved require standing.ahead + standing.tied_earlier < @taken.size and @can_round(odd_units)
+  proved require standing.ahead + standing.tied_earlier < @taken.size
 
   claim result == @due_on_joining(standing.ahead, standing.ahead + standing.tied_earlier, odd_units)
 
-  end = standing.ahead + standing.tied_earlier
   ahead = @taken[standing.ahead]
-  earlier = @taken[end] - ahead
-  share = @share(ahead, earlier + 1, earlier, odd_units)
-  max(share, @least_share(end, odd_units, added: 1))
+  earlier = @taken[standing.ahead + standing.tied_earlier] - ahead
+  @share(ahead, earlier + 1, earlier, odd_units)
 }

@@ -1,4 +1,5 @@
-// Why the rules for prizes never pay a better entry less than a worse one.
+// Why the rules for prizes never pay a better entry less than a worse one, or than it got before it
+// improved.
 
 part of ranking
 
@@ -20,8 +21,7 @@ proof fn pool_is_bounded(list: [Int], ahead: Int, size: Int, low: Int, high: Int
   if size > 1 { pool_is_bounded(list, ahead, size - 1, low, high) }
 }
 
-// Only rounding a tie to a coin takes a share outside the prizes that were pooled, and then it's
-// below them.
+// Under every rule, a share is within the prizes that were pooled.
 proof fn share_is_bounded(
   list: [Int],
   ahead: Int,
@@ -35,53 +35,9 @@ proof fn share_is_bounded(
 
   require is_good_list(list), ahead >= 0, size >= 1, earlier >= 0
 
-  claim share <= high
-  claim low <= share or (odd_units is :coin(_) and size > 1)
+  claim low <= share <= high
 
   pool_is_bounded(list, ahead, size, low, high)
-}
-
-// Rounding two ties to the same coin keeps them in order.
-proof fn rounded_shares_never_rise(
-  list: [Int],
-  ahead: Int,
-  size: Int,
-  earlier: Int,
-  next_ahead: Int,
-  next_size: Int,
-  next_earlier: Int,
-  odd_units: OddUnitRule,
-) {
-  require is_good_list(list), odd_units is :coin(_), size > 1, next_size > 1
-  require 0 <= ahead, ahead + size <= next_ahead
-
-  claim share_of_places(list, ahead, size, earlier, odd_units)
-    >= share_of_places(list, next_ahead, next_size, next_earlier, odd_units)
-
-  share_is_bounded(list, ahead, size, 0, :equal)
-  share_is_bounded(list, next_ahead, next_size, 0, :equal)
-  prizes_never_rise(list, ahead + size - 1, next_ahead)
-}
-
-// Whoever is lone behind j is lone behind i too, so i's share is held up at least as far.
-proof fn least_never_rises<Entry: Exact>(
-  entries: [Entry],
-  contenders: [Int],
-  a: Entry,
-  b: Entry,
-  list: [Int],
-  odd_units: OddUnitRule,
-  compare: fn(Entry, Entry) -> Comparison,
-) {
-  spec behind_a = next_lone_place(entries, contenders, a, compare)
-  spec behind_b = next_lone_place(entries, contenders, b, compare)
-
-  require is_good_list(list)
-  require every other in contenders {
-    if versus(entries, other, b, compare) == :worse { versus(entries, other, a, compare) == :worse }
-  }
-
-  claim least_due(list, behind_a, odd_units) >= least_due(list, behind_b, odd_units)
 }
 
 pub proof fn due_prizes_are_fair<Entry: Exact>(
@@ -136,28 +92,6 @@ pub proof fn due_prizes_are_fair<Entry: Exact>(
       odd_units,
     )
     prizes_never_rise(list, i_ahead + i_size - 1, j_ahead)
-    least_never_rises(entries, contenders, entries[i], entries[j], list, odd_units, compare)
-
-    // A rounded tie can get less than that. Then either j is rounded too, or it holds i up.
-    if odd_units is :coin(_) and i_size > 1 {
-      if j_size > 1 {
-        rounded_shares_never_rise(
-          list,
-          i_ahead,
-          i_size,
-          count_tied_before(i, entries, contenders, entries[i], compare),
-          j_ahead,
-          j_size,
-          count_tied_before(j, entries, contenders, entries[j], compare),
-          odd_units,
-        )
-      } else {
-        prove contenders.has(j) and is_lone_behind(entries, contenders, j, entries[i], compare)
-        if next_lone_place(entries, contenders, entries[i], compare) is some(ahead) {
-          prizes_never_rise(list, ahead, j_ahead)
-        }
-      }
-    }
   } else if between(entries, i, j, compare) == :tied {
     prove every other in contenders {
       versus(entries, other, entries[i], compare) == versus(entries, other, entries[j], compare)
@@ -165,12 +99,11 @@ pub proof fn due_prizes_are_fair<Entry: Exact>(
 
     // They pool the same places.
     prove i_ahead == j_ahead and i_size == j_size
-    least_never_rises(entries, contenders, entries[i], entries[j], list, odd_units, compare)
   }
 }
 
-// Rounding costs nobody a whole coin, and a lone entry nothing of what was advertised. One that
-// ties is due whole coins, or else the same as a worse, lone entry.
+// Rounding costs nobody a whole coin, and an entry that ties with no other nothing of what was
+// advertised. A share is whole coins, or else the prize of the last place that its tie covers.
 pub proof fn due_prizes_are_in_coins<Entry: Exact>(
   entries: [Entry],
   members: [Int],
@@ -183,39 +116,118 @@ pub proof fn due_prizes_are_in_coins<Entry: Exact>(
   spec contenders = contenders_among(entries, members, is_eligible)
   spec due = prize_due(entries, members, index, list, :coin(coin), compare, is_eligible)
   spec even = prize_due(entries, members, index, list, :equal, compare, is_eligible)
-  spec ahead = places_before(entries, contenders, index, compare)
+  spec ahead = contenders.count(other => between(entries, other, index, compare) == :better)
   spec size = contenders.count(other => between(entries, other, index, compare) == :tied)
+  spec last_prize = prize_after(list, ahead + size - 1)
 
   require is_good_list(list), have_one_order(entries, members, compare)
   require members.has(index), is_eligible_at(entries, index, is_eligible)
 
   claim even - coin < due <= even
   claim if size == 1 { due == prize_after(list, ahead) }
-  claim size == 1 or due % coin == 0 or any other in contenders {
-    is_lone_behind(entries, contenders, other, entries[index], compare)
-      and due == prize_after(list, places_before(entries, contenders, other, compare))
-  }
+  claim due >= last_prize and (due % coin == 0 or due == last_prize)
+  claim if last_prize % coin == 0 { due == even - even % coin }
 
   entry = entries[index]
   prove contenders.has(index)
+  prove ahead == count_that_are(:better, entries, contenders, entry, compare)
   prove size == count_that_are(:tied, entries, contenders, entry, compare) and size >= 1
   earlier = count_tied_before(index, entries, contenders, entry, compare)
   share_is_bounded(list, ahead, size, earlier, :equal)
   prizes_never_rise(list, ahead, ahead + size - 1)
   prove even == share_of_places(list, ahead, size, earlier, :equal)
-  if next_lone_place(entries, contenders, entry, compare) is some(later)
-      and contenders.find_where(
-        other => is_lone_behind(entries, contenders, other, entry, compare)
-          and places_before(entries, contenders, other, compare) == later
-      ) is some(at) {
-    lone = contenders[at]
-    prove between(entries, index, lone, compare) == :better
+}
+
+// An entry that improves gets a tie that ends no later than its old one began. So the least of its
+// new prizes is at least the most of its old ones.
+pub proof fn improving_never_costs<Entry: Exact>(
+  entries: [Entry],
+  members: [Int],
+  index: Int,
+  better: Entry,
+  list: [Int],
+  odd_units: OddUnitRule,
+  compare: fn(Entry, Entry) -> Comparison,
+  is_eligible: fn(Entry) -> Bool,
+) {
+  spec entry = entries[index]
+  spec improved = entries.with_item_at(index, better)
+
+  require is_good_list(list), 0 <= index < entries.size, members.has(index)
+  require members.all_distinct(other => other), are_indexes(members, entries.size)
+  require have_one_order(entries + [better], members + [entries.size], compare)
+  require compare(better, entry) == :better, is_eligible(better) == is_eligible(entry)
+
+  claim prize_due(improved, members, index, list, odd_units, compare, is_eligible)
+    >= prize_due(entries, members, index, list, odd_units, compare, is_eligible)
+
+  if is_eligible(entry) {
+    contenders = contenders_among(entries, members, is_eligible)
+    filter_same(
+      members,
+      other => is_eligible_at(improved, other, is_eligible),
+      other => is_eligible_at(entries, other, is_eligible),
+    )
+    prove contenders_among(improved, members, is_eligible) == contenders
+    nobody_overtakes_an_improver(entries, members, index, better, compare)
+    prove contenders.has(index) and contenders.count(other => other == index) == 1
+
+    old_ahead = count_that_are(:better, entries, contenders, entry, compare)
+    old_size = count_that_are(:tied, entries, contenders, entry, compare)
+    new_ahead = count_that_are(:better, improved, contenders, better, compare)
+    new_size = count_that_are(:tied, improved, contenders, better, compare)
     prove every other in contenders {
-      versus(entries, other, entry, compare) == :worse
-        or versus(entries, other, entries[lone], compare) == :better
+      other == index
+        or versus(improved, other, better, compare) == :worse
+        or versus(entries, other, entry, compare) == :better
     }
 
-    prove ahead + size <= later
-    prizes_never_rise(list, ahead + size - 1, later)
+    prove old_size >= 1 and new_size >= 1
+    prove new_ahead + new_size <= old_ahead + 1
+    share_is_bounded(
+      list,
+      old_ahead,
+      old_size,
+      count_tied_before(index, entries, contenders, entry, compare),
+      odd_units,
+    )
+    share_is_bounded(
+      list,
+      new_ahead,
+      new_size,
+      count_tied_before(index, improved, contenders, better, compare),
+      odd_units,
+    )
+    prizes_never_rise(list, new_ahead + new_size - 1, old_ahead)
   }
+}
+
+// A member that the better entry doesn't beat was already ahead of the entry at this index.
+proof fn nobody_overtakes_an_improver<Entry: Exact>(
+  entries: [Entry],
+  members: [Int],
+  index: Int,
+  better: Entry,
+  compare: fn(Entry, Entry) -> Comparison,
+) {
+  spec joined = entries + [better]
+  spec all = members + [entries.size]
+
+  require 0 <= index < entries.size, members.has(index), are_indexes(members, entries.size)
+  require have_one_order(joined, all, compare), compare(better, entries[index]) == :better
+
+  claim compare(better, better) == :tied and compare(entries[index], entries[index]) == :tied
+  claim every other in members {
+    versus(entries, other, better, compare) == :worse
+      or versus(entries, other, entries[index], compare) == :better
+  } by {
+    prove all.has(other) and all.has(index) and all.has(entries.size)
+    prove between(joined, entries.size, index, compare) == :better
+    prove between(joined, other, entries.size, compare) == :worse
+      or between(joined, other, index, compare) == :better
+  }
+
+  prove all.has(index) and all.has(entries.size)
+  prove between(joined, index, index, compare) == :tied
+  prove between(joined, entries.size, entries.size, compare) == :tied
 }

@@ -70,7 +70,7 @@ proof fn newcomer_divides<Entry: Exact>(
 }
 
 // The newcomer would be the last member of its group, whose other members keep their order.
-proof fn newcomer_joins<Entry: Exact, Group: Key>(
+pub proof fn newcomer_joins<Entry: Exact, Group: Key>(
   entries: [Entry],
   newcomer: Entry,
   compare: fn(Entry, Entry) -> Comparison,

@@ -5,8 +5,7 @@ part of ranking
 // The amount for an eligible newcomer that equals the entries at the positions start..end.
 spec fn Purse.due_on_joining(self, start: Int, end: Int, odd_units: OddUnitRule) -> Int {
   earlier = @eligible_in(start, end)
-  pool = @total_up_to(@taken_before(end) + 1) - @total_up_to(@taken_before(start))
-  max(share_of(pool, earlier + 1, earlier, odd_units), @least_at(end, odd_units, 1))
+  @share_due(@taken_before(start), earlier + 1, earlier, odd_units)
 }
 
 proof fn newcomer_is_told_its_due<Entry: Exact, Group: Key>(
@@ -29,8 +28,7 @@ proof fn newcomer_is_told_its_due<Entry: Exact, Group: Key>(
   require compare(newcomer, newcomer) == :tied, contest.is_in_range(entries.size)
   require fits_in(entries, newcomer, compare, group),
     contest.lineup.is_of(entries, members, compare)
-  require divides(entries, order, newcomer, start, end, compare), contest.lineup.bounds.has(end)
-  require purse.suits(contest.lineup.bounds, odd_units)
+  require divides(entries, order, newcomer, start, end, compare)
   require purse.holds(list), counts_the_eligible(purse.taken, entries, order, is_eligible)
 
   claim prize_once_added(entries, newcomer, list, odd_units, compare, group, is_eligible)
@@ -40,20 +38,6 @@ proof fn newcomer_is_told_its_due<Entry: Exact, Group: Key>(
   if is_eligible(newcomer) {
     places_are_counts(
       entries, members, order, purse, newcomer, entries.size, start, end, end, compare, is_eligible,
-    )
-    least_is_due(
-      entries,
-      members,
-      contest.lineup,
-      purse,
-      newcomer,
-      start,
-      end,
-      list,
-      odd_units,
-      1,
-      compare,
-      is_eligible,
     )
     newcomer_contends(entries, members, newcomer, list, odd_units, compare, is_eligible)
   }
@@ -74,15 +58,11 @@ proof fn newcomer_contends<Entry: Exact>(
   spec contenders = contenders_among(entries, members, is_eligible)
   spec ahead = count_that_are(:better, entries, contenders, newcomer, compare)
   spec tied = count_that_are(:tied, entries, contenders, newcomer, compare)
-  spec next_lone = next_lone_place(entries, contenders, newcomer, compare)
 
   require compare(newcomer, newcomer) == :tied, is_eligible(newcomer), are_indexes(members, last)
-  require have_one_order(joined, members + [last], compare)
 
-  claim prize_due(joined, members + [last], last, list, odd_units, compare, is_eligible) == max(
-    share_of_places(list, ahead, tied + 1, tied, odd_units),
-    least_due(list, moved_down(next_lone, 1), odd_units),
-  )
+  claim prize_due(joined, members + [last], last, list, odd_units, compare, is_eligible)
+    == share_of_places(list, ahead, tied + 1, tied, odd_units)
 
   filter_same(
     members,
@@ -97,42 +77,4 @@ proof fn newcomer_contends<Entry: Exact>(
 
   prove count_that_are(:tied, joined, contenders + [last], newcomer, compare) == tied + 1
   prove count_tied_before(last, entries, contenders, newcomer, compare) == tied
-  prove every other in contenders { (members + [last]).has(other) }
-  prove (members + [last]).has(last)
-  prove every other in contenders {
-    if compare(entries[other], newcomer) == :worse { compare(newcomer, entries[other]) == :better }
-  } by {
-    prove between(joined, other, last, compare) == compare(entries[other], newcomer)
-    prove between(joined, last, other, compare) == compare(newcomer, entries[other])
-  }
-
-  newcomer_moves_the_lone_down(entries, contenders, newcomer, compare)
-}
-
-// Those behind a newcomer each move down a place, and are lone just if they were.
-proof fn newcomer_moves_the_lone_down<Entry: Exact>(
-  entries: [Entry],
-  contenders: [Int],
-  newcomer: Entry,
-  compare: fn(Entry, Entry) -> Comparison,
-) {
-  spec joined = entries + [newcomer]
-  spec all = contenders + [entries.size]
-
-  require compare(newcomer, newcomer) == :tied, are_indexes(contenders, entries.size)
-  require every other in contenders {
-    if compare(entries[other], newcomer) == :worse { compare(newcomer, entries[other]) == :better }
-  }
-
-  claim next_lone_place(joined, all, newcomer, compare)
-    == moved_down(next_lone_place(entries, contenders, newcomer, compare), 1)
-
-  prove every index in contenders {
-    is_lone_behind(joined, all, index, newcomer, compare)
-        == is_lone_behind(entries, contenders, index, newcomer, compare)
-      and if is_lone_behind(entries, contenders, index, newcomer, compare) {
-        places_before(joined, all, index, compare)
-          == places_before(entries, contenders, index, compare) + 1
-      }
-  }
 }

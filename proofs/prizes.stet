@@ -155,7 +155,7 @@ proof fn paid_amounts_are_due<Entry: Exact>(
   require have_one_order(entries, members, compare), lineup.is_of(entries, members, compare)
   require purse.holds(list), counts_the_eligible(purse.taken, entries, order, is_eligible)
   require purse.has_paid(lineup, amounts, order.size, odd_units)
-  require purse.is_in_range(order.size), purse.suits(lineup.bounds, odd_units)
+  require purse.is_in_range(order.size)
 
   claim every index in members {
     paid_to(amounts, index)
@@ -186,20 +186,6 @@ proof fn paid_amounts_are_due<Entry: Exact>(
         is_eligible,
       )
       prove paid_to(amounts, index) == purse.due_at(at, start, end, odd_units)
-      least_is_due(
-        entries,
-        members,
-        lineup,
-        purse,
-        entries[index],
-        start,
-        end,
-        list,
-        odd_units,
-        0,
-        compare,
-        is_eligible,
-      )
     }
   }
 }

@@ -20,7 +20,7 @@ spec fn are_running_counts(counts: [Int], size: Int) -> Bool {
 
 // This much holds of the purse of `size` entries, whoever is eligible.
 spec fn Purse.is_in_range(self, size: Int) -> Bool {
-  @has_sound_totals() and are_running_counts(@taken, size)
+  @has_sound_totals() and @never_rises() and are_running_counts(@taken, size)
 }
 
 spec fn Contest.is_in_range(self, size: Int) -> Bool {
@@ -34,6 +34,36 @@ spec fn Purse.has_sound_totals(self) -> Bool {
 // What the first `count` places are worth, going by the running totals.
 spec fn Purse.total_up_to(self, count: Int) -> Int {
   if count < 0 or @totals.size == 0 { 0 } else { @totals[min(count, @totals.size - 1)] }
+}
+
+// The prize for the place that has `ahead` places before it, going by the running totals.
+spec fn Purse.prize_at(self, ahead: Int) -> Int { @total_up_to(ahead + 1) - @total_up_to(ahead) }
+
+spec fn Purse.never_rises(self) -> Bool {
+  opaque
+  every late in 0..@taken.size {
+    every early in 0..late { @prize_at(early) >= @prize_at(late) }
+  }
+}
+
+proof fn purse_never_rises(purse: Purse, list: [Int]) {
+  require is_good_list(list), purse.holds(list)
+  claim purse.never_rises()
+}
+
+// Each of a pool's prizes is at least that of its last place, or of any later one.
+proof fn pool_covers_a_later_prize(purse: Purse, ahead: Int, size: Int, later: Int) {
+  require purse.never_rises(), ahead >= 0, size >= 0, ahead + size - 1 <= later < purse.taken.size
+  decreases size
+  claim purse.prize_at(later) * size <= purse.total_up_to(ahead + size) - purse.total_up_to(ahead)
+
+  if size > 0 { pool_covers_a_later_prize(purse, ahead, size - 1, later) }
+}
+
+// A share of the pool of the `size` places that follow the first `ahead`.
+spec fn Purse.share_due(self, ahead: Int, size: Int, earlier: Int, odd_units: OddUnitRule) -> Int {
+  pool = @total_up_to(ahead + size) - @total_up_to(ahead)
+  share_of(pool, @prize_at(ahead + size - 1), size, earlier, odd_units)
 }
 
 // The pool of the tie at the positions start..end.
@@ -53,10 +83,7 @@ spec fn Purse.eligible_in(self, start: Int, end: Int) -> Int {
 // The amount for a position in the tie start..end.
 spec fn Purse.due_at(self, at: Int, start: Int, end: Int, odd_units: OddUnitRule) -> Int {
   if @eligible_in(at, at + 1) <= 0 { return 0 }
-  max(
-    share_of(@pool_of(start, end), @eligible_in(start, end), @eligible_in(start, at), odd_units),
-    @least_at(end, odd_units, 0),
-  )
+  @share_due(@taken_before(start), @eligible_in(start, end), @eligible_in(start, at), odd_units)
 }
 
 // The most that any rule pays out before a position in the tie start..end.
@@ -81,7 +108,7 @@ proof fn tie_spends_only_its_pool(
 ) {
   spec due = purse.due_at(at, start, end, odd_units)
 
-  require purse.is_in_range(size), 0 <= start <= at < end <= size, purse.can_round(odd_units)
+  require purse.is_in_range(size), 0 <= start <= at < end <= size
 
   claim purse.spent_before(start, start, end) == purse.total_up_to(purse.taken_before(start))
   claim 0 <= due <= purse.spent_before(at + 1, start, end) - purse.spent_before(at, start, end)
@@ -89,7 +116,12 @@ proof fn tie_spends_only_its_pool(
     <= purse.total_up_to(purse.taken_before(end))
     <= purse.total
 
-  if purse.eligible_in(at, at + 1) > 0 { pool_covers_the_least(purse, size, start, end, odd_units) }
+  if purse.eligible_in(at, at + 1) > 0 {
+    count = purse.eligible_in(start, end)
+    last = purse.taken[end] - 1
+    pool_covers_a_later_prize(purse, purse.taken[start], count, last)
+    prove purse.prize_at(last) <= purse.pool_of(start, end) / count
+  }
 }
 
 // Paying one group leaves another's account as it was.

@@ -80,16 +80,22 @@ fn check_one_pool_in_coins() {
   if told != List.filled(100_000, some(499_800)) { panic("wrong coins for newcomers") }
 }
 
-// The entries tie in pairs, whose shares would round to 0, and the last one's prize holds them up.
+// The entries tie in pairs, whose shares would round to 0, so each gets the prize of its last
+// place.
 fn check_pairs_in_coins() {
   scores = List.filled_by(size + 1, i => i / 2)
   payout = ranking.prizes(scores, lower, _ => countdown(size + 5), :coin(2 * size))
-  if payout.amounts != List.filled(size + 1, some(5)) { panic("wrong prizes for pairs") }
+  if payout.amounts
+      != scores.map(score => some(if score < size / 2 { size + 4 - 2 * score } else { 5 })) {
+    panic("wrong prizes for pairs")
+  }
 
   newcomers = scores[..100_000]
   told =
     ranking.newcomer_prizes(scores, newcomers, lower, _ => countdown(size + 5), :coin(2 * size))
-  if told != List.filled(100_000, some(4)) { panic("wrong prizes for newcomers to pairs") }
+  if told != newcomers.map(score => some(size + 3 - 2 * score)) {
+    panic("wrong prizes for newcomers to pairs")
+  }
 }
 
 fn check_prizes_in_groups(scores: [Int], groups: Divisor) {

@@ -56,29 +56,20 @@ test "a newcomer's amount is only rounded if it would tie" {
     == [1005, 800, 410, 203, 100, 0, none]
 }
 
-test "a tie isn't rounded below the prize of a worse entry that's paid as listed" {
-  expect share_out(pros([1, 1, 2]), [19, 18, 17], :coin(10)) == ([17, 17, 17], [3])
-  expect share_out(pros([1, 1, 2]), [19, 18, 10], :coin(10)) == ([10, 10, 10], [17])
-  expect share_out(pros([1, 1, 2]), [19, 18, 9], :coin(10)) == ([10, 10, 9], [17])
+test "what a worse entry is paid makes no difference to a tie" {
+  expect share_out(pros([1, 1, 2]), [19, 18, 10], :coin(10)) == ([18, 18, 10], [1])
+  expect share_out(pros([1, 1, 2]), [19, 18, 9], :coin(10)) == ([18, 18, 9], [1])
+
+  list = [19, 18, 17, 16]
+  expect share_out(pros([1, 1]), list, :coin(10)) == ([18, 18], [34])
+  expect share_out(pros([1, 1]) + [amateur(2)], list, :coin(10)) == ([18, 18, 0], [34])
+  expect share_out(pros([1, 1, 2]) + [amateur(2)], list, :coin(10)) == ([18, 18, 17, 0], [17])
 }
 
-test "that holds for every tie ahead of that entry, and for no tie behind it" {
+test "each tie is held up by its own last place" {
   list = [25, 24, 19, 19, 18, 18, 17, 16, 15, 14]
   expect share_out(pros([1, 1, 2, 2, 3, 3, 4, 5, 5]), list, :coin(10))
-    == ([20, 20, 17, 17, 17, 17, 17, 10, 10], [40])
-}
-
-test "a prize that goes to a tie or to nobody doesn't hold a share up" {
-  list = [19, 18, 17, 16]
-  expect share_out(pros([1, 1]), list, :coin(10)) == ([10, 10], [50])
-  expect share_out(pros([1, 1, 2, 2]), list, :coin(10)) == ([10, 10, 10, 10], [30])
-  expect share_out(pros([1, 1]) + [amateur(2)], list, :coin(10)) == ([10, 10, 0], [50])
-  expect share_out(pros([1, 1, 2]) + [amateur(2)], list, :coin(10)) == ([17, 17, 17, 0], [19])
-}
-
-test "a newcomer's share is held up by the prize that a worse entry would move down to" {
-  expect would_get(pros([1, 2, 3]), pros([0, 1, 2, 3, 4]), [19, 18, 17, 16], 10)
-    == [19, 17, 16, 10, 16]
+    == ([24, 24, 19, 19, 18, 18, 17, 15, 15], [16])
 }
 
 test "a coin may be as large as the largest prize, or larger" {
@@ -111,6 +102,8 @@ test "a last place that's past the end of the list doesn't hold a share up" {
 test "a newcomer's share is held up by the last place that its tie would cover" {
   expect would_get(pros([1, 2]), pros([0, 1, 2, 3]) + [amateur(2)], [1000, 750, 625], 500)
     == [1000, 750, 625, 625, 0]
+  expect would_get(pros([1, 2, 3]), pros([0, 1, 2, 3, 4]), [19, 18, 17, 16], 10)
+    == [19, 18, 17, 16, 16]
 }
 
 test "only eligible entries count towards a tie's last place" {

@@ -14,24 +14,17 @@ fn amount_due(racers: [Racer], index: Size, list: [Int], odd_units: OddUnitRule)
 
   times =
     racers.filter(it => it.heat == racer.heat and not it.is_guest).filter_map(it => it.seconds)
-  var pool = 0
+  var pool = 0, last_prize = 0
   for place, time in times.sorted() {
-    if time == own_time { pool += list.get(place) else 0 }
+    if time == own_time {
+      last_prize = list.get(place) else 0
+      pool += last_prize
+    }
   }
 
   tie = List.filled_by(racers.size, other => other).filter(other => racers[other] == racer)
   even = pool / tie.size
-  if odd_units is :coin(coin) and tie.size >= 2 {
-    // Rounding stops short of putting the tie behind anyone slower who's paid as listed.
-    var amount = even - even % coin
-    for place, time in times.sorted() {
-      if time > own_time and times.count(it => it == time) == 1 {
-        amount = max(amount, list.get(place) else 0)
-      }
-    }
-
-    return amount
-  }
+  if odd_units is :coin(coin) { return max(last_prize, even - even % coin) }
 
   lucky = tie.first_items(pool - even * tie.size)
   if odd_units == :spread and lucky.has(index) { even + 1 } else { even }
