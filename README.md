@@ -186,6 +186,7 @@ Prizes, if no list is bad:
 - That in a large group, near misses, as in "within one is a tie", are either refused or ranked without parting equal scores or putting a better one behind. That's only tried on every list of up to five scores from 0 to 4, followed by 65 that are far apart, with competition ranks. Ordinal ranks and `:split` can put a better score behind inside such a tie.
 - That in a large group, a newcomer is refused if it makes a chain of near misses out of distinct scores. That's tried with up to four such scores. A repeated score can hide the chain.
 - That a comparison which answers at random causes no panic.
+- That a program which declares `must not panic` can be released. test/must_not_panic.sh releases one that pays prizes, and slow/every_call_must_not_panic.sh one that makes every call.
 - That the comparison is never asked about entries of two groups.
 - That any other whole percentile, such as 7, has no rounding error.
 - The defaults for `group`, `is_eligible` and the percentile rule, `lower_wins` and `higher_wins` on tuples, and how a rank prints.

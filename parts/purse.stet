@@ -131,7 +131,11 @@ fn places_taken<Entry>(
 }
 
 // What the first `count` places are worth. Those past the end of the list add nothing.
-fn Purse.worth(self, count: Int) -> Int { @totals[min(count, @totals.size - 1)] }
+fn Purse.worth(self, count: Int) -> Int {
+  proved require count >= 0 and @totals.size > 0
+
+  @totals[min(count, @totals.size - 1)]
+}
 
 // Returns the amount for one of a tie of `size` eligible entries, which has `ahead` eligible ones
 // before it. `earlier` is how many of the tie were passed before this one.
