@@ -528,8 +528,6 @@ pub fn is_not_paid_less_for_improving(
       other => ranking.is_member(improved, other, better.group, compare, group),
       other => ranking.is_member(entries, other, better.group, compare, group),
     )
-    prove members(improved, better.group) == rivals
-    prove have_good_lists(improved, lists)
     ranking.improving_never_costs(
       entries, rivals, index, better, list, odd_units, compare, is_eligible,
     )

@@ -44,7 +44,6 @@ fn checked_lineup<Entry>(
     lineup.check_every_pair(entries, compare)
     proof one_order_is_not_spoiled(entries, members, compare)
   } else {
-    proof same_members_have_one_order(entries, members, lineup.order, compare)
     lineup.check_first_tie(entries, compare)
     proof if are_members(entries, members, compare) {
       tried_lineup_is_not_spoiled(entries, members, lineup, compare)

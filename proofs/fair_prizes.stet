@@ -129,13 +129,11 @@ pub proof fn due_prizes_are_in_coins<Entry: Exact>(
   claim if last_prize % coin == 0 { due == even - even % coin }
 
   entry = entries[index]
-  prove contenders.has(index)
   prove ahead == count_that_are(:better, entries, contenders, entry, compare)
   prove size == count_that_are(:tied, entries, contenders, entry, compare) and size >= 1
   earlier = count_tied_before(index, entries, contenders, entry, compare)
   share_is_bounded(list, ahead, size, earlier, :equal)
   prizes_never_rise(list, ahead, ahead + size - 1)
-  prove even == share_of_places(list, ahead, size, earlier, :equal)
 }
 
 // An entry that improves gets a tie that ends no later than its old one began. So the least of its

@@ -58,12 +58,10 @@ proof fn tried_lineup_is_not_spoiled<Entry: Exact>(
 
   permutation_has_same_items(order, members)
   if bounds.size > 2 {
-    prove every index in order { not is_wildcard(entries, order, index, compare) }
     prove every index in members { not is_wildcard(entries, members, index, compare) }
   } else if order.size > 1 {
     first = order[0]
     last = order[order.size - 1]
-    prove is_tie(entries, order, 0, order.size, compare)
     prove first != last
     prove every index in members {
       between(entries, first, index, compare) == :tied
@@ -78,9 +76,6 @@ proof fn tried_lineup_is_not_spoiled<Entry: Exact>(
           every b in others { between(entries, a, b, compare) == :tied }
         }
       }
-    } by {
-      others = members.filter(other => other != index)
-      prove others.has(first) or others.has(last)
     }
   }
 }
