@@ -122,9 +122,9 @@ A call sorts once, and then each newcomer takes a binary search. Ranking a milli
 
 Trying every pair of n entries takes n × (n − 1) more comparisons, which is 4,032 for a group of 64. With Int scores, that about doubles the time to rank such a group. A newcomer to a small group takes two more comparisons for each entry there.
 
-In a larger group, looking for an entry that ties with everything takes one more comparison for each entry in first place. If the whole group ties, the first newcomer that doesn't join the tie takes another for each.
-
 `check_consistent` pays that for every group. With Int scores, one group of 10,000 takes about 0.1 s, and one of 100,000 about 14 s. Its memory only grows in step with the number of entries.
+
+In a group of more than 64, looking for an entry that ties with everything takes one more comparison for each entry in first place. If the whole group ties, the first newcomer that doesn't join the tie takes another for each.
 
 Sharing out prizes takes about as long as ranking, under any rule and however large the ties, and a newcomer to a large group still only takes a binary search. On top of that, each group's list is fetched and checked to its end, once in a call, even if other groups have the same list. Ten million prizes add about 0.02 s.
 

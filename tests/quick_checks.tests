@@ -1,4 +1,4 @@
-// In a group of more than 64, an entry or a newcomer is only checked against a few neighbors. Each
+// In a group of more than 64, an entry or a newcomer is only checked against a few others. Each
 // case here gets one answer wrong, which just one of those checks can see.
 
 import ranking { Comparison, InconsistentComparison, lower_wins }
