@@ -19,6 +19,11 @@ test "ineligible entries take neither a place nor a share from a newcomer" {
     == [1000, 1000, 800, 601, 400]
 }
 
+test "a newcomer shares with a large group that's all one tie only if it joins the tie" {
+  golfers = List.filled(100, pro(5))
+  expect would_get(golfers, pros([5, 6, 4]), _ => [1000, 500]) == [14, 0, 1000]
+}
+
 test "by default, newcomers and entries are all eligible and in one group" {
   expect ranking.newcomer_prizes(club, [amateur(60)], lower, _ => [100, 50, 20], :equal) == [35]
 }

@@ -30,6 +30,21 @@ test "a newcomer is ranked in its own group, and is first in an empty one" {
   expect ranks == [4, 2, 1]
 }
 
+test "a newcomer counts itself in its tie, its percentile and its tier" {
+  found = ranking.newcomer_standings([10, 20, 20, 30], [20], (a, b) => lower_wins(a, b))
+  [some(standing)] = found else panic("the newcomer is rankable")
+  expect standing.tie_size() == 3 and standing.group_size() == 5
+  expect standing.percentile(:below) == 20.0
+  expect standing.percentile() == 50.0
+  expect standing.percentile(:at_or_below) == 80.0
+  expect standing.tier(2, :promote) == 1 and standing.tier(2, :middle) == 1
+  expect standing.tier(2, :demote) == 2 and standing.tier(2, :split) == 2
+}
+
+test "a newcomer may join, trail or lead a large group that's all one tie" {
+  expect would_rank(List.filled(100, some(5)), [5, 6, 4], :fractional) == [51, 101, 1]
+}
+
 fn faster(a: Runner, b: Runner) -> Comparison { lower_wins(a.seconds, b.seconds) }
 
 test "a newcomer is told the rank that `ranks` gives it once it's added" (

@@ -1,4 +1,4 @@
-import ranking { BadPrizeList, Unpaid }
+import ranking { BadPrizeList, Unpaid, lower_wins }
 import ./golf {
   Golfer, amateur, class_prizes, club, lower, pro, pros, rules, share_out, unit_rules,
 }
@@ -40,6 +40,13 @@ test "each group pays from its own list, and they come in the order of their fir
   payout = ranking.prizes(club, lower, class_prizes, :equal, it => it.class, it => it.is_pro)
   expect payout.amounts == [none, 25, 300, 25, 500, 0]
   expect payout.unpaid.map(it => "{it.key} {it.amount}") == ["junior 1", "adult 100", "guest 40"]
+}
+
+test "a key of none and an empty text are two groups, each with its own list" {
+  keys: List<Text?> = [none, "", none]
+  payout = ranking.prizes(keys, (_, _) => lower_wins(3, 3), _ => [10, 5], :equal, key => key)
+  expect payout.amounts == [7, 10, 7]
+  expect payout.unpaid == [Unpaid { key: keys[0], amount: 1 }, Unpaid { key: keys[1], amount: 5 }]
 }
 
 const limit = 10.pow(18)

@@ -21,6 +21,18 @@ test "with more tiers than entries, the last tiers are empty" {
   expect tiers([30, 10, 20], each(3, 4, Int.max_value()), each(TieRule.all)) == [3, 1, 2]
 }
 
+test "with more tiers than entries, a tie goes by its rule among the tiers that it reaches" {
+  expect tiers([5, 5, 5], 10, :promote) == [1, 1, 1]
+  expect tiers([5, 5, 5], 10, :demote) == [3, 3, 3]
+  expect tiers([5, 5, 5], 10, :middle) == [2, 2, 2]
+  expect tiers([5, 5, 5], 10, :split) == [1, 2, 3]
+}
+
+test "there's at least one tier, and one holds everybody" {
+  expect TierCount.of(each(0, -1)) is none
+  expect tiers([3, 1, 2], 1, each(TieRule.all)) == [1, 1, 1]
+}
+
 test "without ties, the tiers are even and the best ones get the spare entries" {
   size = each(0..=24)
   count = each(1..=9)

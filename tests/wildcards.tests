@@ -138,6 +138,27 @@ test "each group of equal times is searched for a NaN, and not just the first th
   ) fails InconsistentComparison { first: 100, second: 141 }
 }
 
+// The newcomers are each a group and a time, and only those with 4 are ineligible.
+fn prizes_beside_a_hidden_nan(newcomers: [(Int, F64)]) -> List<Int?> {
+  runners = List.filled_by(140, i => (1 + i / 70, if i == 100 { nan } else { 5.0 }))
+  ranking.newcomer_prizes(
+    runners,
+    newcomers,
+    (a, b) => by_hand(a.1, b.1),
+    _ => [710],
+    :equal,
+    it => it.0,
+    it => it.1 != 4.0,
+  )
+}
+
+test "a NaN among equal times is paid around until a newcomer differs, even an ineligible one" {
+  expect prizes_beside_a_hidden_nan([(1, 6.0), (2, 5.0)]) == [0, 10]
+  refusal = InconsistentComparison { first: 100, second: 142 }
+  expect prizes_beside_a_hidden_nan([(1, 6.0), (2, 5.0), (2, 4.0)]) fails InconsistentComparison(it)
+    and it == refusal
+}
+
 fn counted(a: F64, b: F64, edit asked: Int) -> Comparison {
   asked += 1
   by_hand(a, b)
