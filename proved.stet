@@ -554,21 +554,21 @@ spec fn improves(entries: [Entry], index: Int, better: Entry) -> Bool {
 
 // One order across all the entries meets the condition of the claims above, under any grouping.
 pub proof fn one_order_is_enough(entries: [Entry], newcomer: Entry) {
-  claim if ranking.is_consistent(entries, compare) {
+  claim if ranking.orders_all_entries(entries, compare) {
     ranking.orders_each_group(entries, compare, group)
   }
 
-  claim if ranking.is_consistent(entries + [newcomer], compare) {
+  claim if ranking.orders_all_entries(entries + [newcomer], compare) {
     ranking.fits_in(entries, newcomer, compare, group)
   }
 }
 
 // The package's own comparisons give one order across all the entries.
 pub proof fn scores_compare_consistently(points: [Int?], times: [F64?]) {
-  claim ranking.is_consistent(points, (a, b) => ranking.higher_wins(a, b))
-  claim ranking.is_consistent(points, (a, b) => ranking.lower_wins(a, b))
-  claim ranking.is_consistent(times, (a, b) => ranking.higher_wins(a, b))
-  claim ranking.is_consistent(times, (a, b) => ranking.lower_wins(a, b))
+  claim ranking.orders_all_entries(points, (a, b) => ranking.higher_wins(a, b))
+  claim ranking.orders_all_entries(points, (a, b) => ranking.lower_wins(a, b))
+  claim ranking.orders_all_entries(times, (a, b) => ranking.higher_wins(a, b))
+  claim ranking.orders_all_entries(times, (a, b) => ranking.lower_wins(a, b))
 }
 
 // They point the way that their names say, and can compare any numbers but NaNs.

@@ -478,7 +478,7 @@ pub fn newcomer_prizes<Entry, Group: Key + Copy>(
   var contests = Map<Group, Contest>(), tried = Set<Group>(), amounts = List<Int?>()
   for index, newcomer in newcomers {
     invariant marks_unrankable(amounts, newcomers[..index], compare)
-    invariant every _, contest in contests { contest.is_in_range(entries.size) }
+    invariant every _, contest in contests { contest.is_well_formed(entries.size) }
     invariant if can_be_placed {
       every done in 0..index {
         if amounts[done] is some(told) {

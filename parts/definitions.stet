@@ -4,7 +4,7 @@ part of ranking
 
 // The comparison puts all the rankable entries in one order, which may have ties. That's more than
 // the claims ask for, and is enough under any grouping.
-pub spec fn is_consistent<Entry: Exact>(
+pub spec fn orders_all_entries<Entry: Exact>(
   entries: [Entry],
   compare: fn(Entry, Entry) -> Comparison,
 ) -> Bool {

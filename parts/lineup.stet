@@ -70,7 +70,9 @@ fn line_up<Entry>(
 
   claim if succeeds {
     are_ties(entries, result.order, result.bounds, compare)
-      and lose_after_first_tie(entries, result.order, result.bounds, result.order.size, compare)
+      and no_wildcard_after_first_tie(
+        entries, result.order, result.bounds, result.order.size, compare,
+      )
   }
 
   claim if succeeds { tie_with_themselves(entries, result.order, compare) }
@@ -104,7 +106,7 @@ fn find_ties<Entry>(
 
   claim if succeeds { are_ties(entries, order, result, compare) }
   claim if succeeds {
-    lose_after_first_tie(entries, order, result, order.size, compare)
+    no_wildcard_after_first_tie(entries, order, result, order.size, compare)
   }
 
   claim if have_one_order(entries, order, compare) and is_in_order(entries, order, compare) {
@@ -118,7 +120,7 @@ fn find_ties<Entry>(
   for at, index in order {
     invariant are_bounds(bounds, start)
     invariant are_ties(entries, order, bounds, compare)
-    invariant lose_after_first_tie(entries, order, bounds, at, compare)
+    invariant no_wildcard_after_first_tie(entries, order, bounds, at, compare)
     invariant 0 <= start < max(at, 1)
     invariant every done in start..at {
       between(entries, order[start], order[done], compare) == :tied

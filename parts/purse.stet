@@ -59,7 +59,7 @@ fn Purse.new<Entry>(
   claim succeeds == is_good_list(prize_list)
   claim if fails BadPrizeList { place } { is_first_bad_at(prize_list, place) }
   claim if succeeds {
-    result.is_in_range(order.size) and result.total == prize_list.sum()
+    result.is_well_formed(order.size) and result.total == prize_list.sum()
   }
 
   claim if succeeds { result.holds(prize_list) }
@@ -163,7 +163,7 @@ fn Purse.pay(self, lineup: Lineup, odd_units: OddUnitRule, edit amounts: [Int?])
   spec order = lineup.order
   spec is_distinct = order.all_distinct(index => index)
 
-  proved require lineup.is_in_range(amounts.size) and @is_in_range(order.size)
+  proved require lineup.is_in_range(amounts.size) and @is_well_formed(order.size)
 
   claim amounts.size == (old amounts).size
   claim every index in 0..amounts.size {
@@ -202,7 +202,7 @@ fn Purse.pay(self, lineup: Lineup, odd_units: OddUnitRule, edit amounts: [Int?])
 
 // Returns the amount for this position of the lineup, whose tie has the positions start..end.
 fn Purse.amount_at(self, at: Int, start: Int, end: Int, odd_units: OddUnitRule) -> Int {
-  proved require @is_in_range(@taken.size - 1) and 0 <= start <= at < end < @taken.size
+  proved require @is_well_formed(@taken.size - 1) and 0 <= start <= at < end < @taken.size
 
   claim result == @due_at(at, start, end, odd_units)
 
@@ -218,7 +218,7 @@ type Contest { lineup: Lineup, purse: Purse }
 
 // Returns the amount for an eligible newcomer, whose standing counts ineligible entries too.
 fn Purse.share_of_newcomer(self, standing: Standing, odd_units: OddUnitRule) -> Int {
-  proved require @is_in_range(@taken.size - 1)
+  proved require @is_well_formed(@taken.size - 1)
   proved require standing.ahead + standing.tied_earlier < @taken.size
 
   claim result == @due_on_joining(standing.ahead, standing.ahead + standing.tied_earlier, odd_units)

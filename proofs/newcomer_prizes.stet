@@ -25,7 +25,7 @@ proof fn newcomer_is_told_its_due<Entry: Exact, Group: Key>(
   spec start = standing.ahead
   spec end = start + standing.tied_earlier
 
-  require compare(newcomer, newcomer) == :tied, contest.is_in_range(entries.size)
+  require compare(newcomer, newcomer) == :tied, contest.is_well_formed(entries.size)
   require fits_in(entries, newcomer, compare, group),
     contest.lineup.is_of(entries, members, compare)
   require divides(entries, order, newcomer, start, end, compare)

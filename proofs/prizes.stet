@@ -155,7 +155,7 @@ proof fn paid_amounts_are_due<Entry: Exact>(
   require have_one_order(entries, members, compare), lineup.is_of(entries, members, compare)
   require purse.holds(list), counts_the_eligible(purse.taken, entries, order, is_eligible)
   require purse.has_paid(lineup, amounts, order.size, odd_units)
-  require purse.is_in_range(order.size)
+  require purse.is_well_formed(order.size)
 
   claim every index in members {
     paid_to(amounts, index)

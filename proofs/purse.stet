@@ -18,13 +18,14 @@ spec fn are_running_counts(counts: [Int], size: Int) -> Bool {
     }
 }
 
-// This much holds of the purse of `size` entries, whoever is eligible.
-spec fn Purse.is_in_range(self, size: Int) -> Bool {
+// The totals are sound, the prizes never rise, and `taken` counts some of `size` entries. That
+// holds whoever is eligible.
+spec fn Purse.is_well_formed(self, size: Int) -> Bool {
   @has_sound_totals() and @never_rises() and are_running_counts(@taken, size)
 }
 
-spec fn Contest.is_in_range(self, size: Int) -> Bool {
-  @lineup.is_in_range(size) and @purse.is_in_range(@lineup.order.size)
+spec fn Contest.is_well_formed(self, size: Int) -> Bool {
+  @lineup.is_in_range(size) and @purse.is_well_formed(@lineup.order.size)
 }
 
 spec fn Purse.has_sound_totals(self) -> Bool {
@@ -108,7 +109,7 @@ proof fn tie_spends_only_its_pool(
 ) {
   spec due = purse.due_at(at, start, end, odd_units)
 
-  require purse.is_in_range(size), 0 <= start <= at < end <= size
+  require purse.is_well_formed(size), 0 <= start <= at < end <= size
 
   claim purse.spent_before(start, start, end) == purse.total_up_to(purse.taken_before(start))
   claim 0 <= due <= purse.spent_before(at + 1, start, end) - purse.spent_before(at, start, end)

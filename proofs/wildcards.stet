@@ -3,7 +3,7 @@
 part of ranking
 
 // None of the first `count` positions has a wildcard, unless it's in the first tie.
-spec fn lose_after_first_tie<Entry: Exact>(
+spec fn no_wildcard_after_first_tie<Entry: Exact>(
   entries: [Entry],
   order: [Int],
   bounds: [Int],
@@ -51,7 +51,7 @@ proof fn tried_lineup_is_not_spoiled<Entry: Exact>(
 
   require is_permutation(order, members), members.all_distinct(index => index)
   require are_bounds(bounds, order.size), are_ties(entries, order, bounds, compare)
-  require lose_after_first_tie(entries, order, bounds, order.size, compare)
+  require no_wildcard_after_first_tie(entries, order, bounds, order.size, compare)
   require lineup.has_tried_first_tie(entries, compare)
 
   claim not are_spoiled(entries, members, compare)

@@ -67,7 +67,7 @@ test "`check_consistent` passes or refuses a comparison that sometimes answers a
 test "a comparison and a test of eligibility that answer at random never overspend a purse" {
   size = each(1, 2, 3, 8, 100)
   odd_units: ranking.OddUnitRule = each(:spread, :coin(60))
-  var rng = random.new(1), coin = random.new(2), refused = 0
+  var rng = random.new(1), eligibility_rng = random.new(2), refused = 0
   for _ in 0..500 {
     scores = List.filled_by(size, _ => rng.below(5))
     {
@@ -76,7 +76,7 @@ test "a comparison and a test of eligibility that answer at random never overspe
         (a, b) => mostly_right(a, b, size, edit rng),
         _ => [100, 50, 7],
         odd_units,
-        is_eligible: _ => coin.below(2) == 0,
+        is_eligible: _ => eligibility_rng.below(2) == 0,
       )
       amounts = payout.amounts.filter_map(amount => amount) + payout.unpaid.map(it => it.amount)
       expect amounts.all(amount => amount >= 0) and amounts.sum() == 157 * payout.unpaid.size
@@ -87,7 +87,7 @@ test "a comparison and a test of eligibility that answer at random never overspe
         (a, b) => mostly_right(a, b, size, edit rng),
         _ => [100, 50, 7],
         odd_units,
-        is_eligible: _ => coin.below(2) == 0,
+        is_eligible: _ => eligibility_rng.below(2) == 0,
       )
       expect told.size == 3 and told.filter_map(amount => amount).all(amount => 0 <= amount <= 100)
     } catch ranking.InconsistentComparison(_) {
