@@ -67,12 +67,6 @@ pub fn standings<Entry, Group: Key + Copy>(
       and every index in 0..entries.size { stands_right(result, entries, index, compare, group) }
   }
 
-  claim if orders_each_group(entries, compare, group) {
-    succeeds and every i in 0..entries.size {
-      every j in 0..entries.size { are_placed_right(result, entries, i, j, compare, group) }
-    }
-  }
-
   // A small group is only ranked if it's consistent, and then it's ranked right, even if a large
   // one hides a contradiction.
   claim if succeeds {

@@ -17,34 +17,6 @@ spec fn Standing.is_of<Entry: Exact>(
 }
 
 // Every member is counted once: as better, equal or worse, or as the entry itself.
-proof fn counts_cover_the_group<Entry: Exact>(
-  entries: [Entry],
-  members: [Int],
-  index: Int,
-  entry: Entry,
-  compare: fn(Entry, Entry) -> Comparison,
-) {
-  spec tied = count_that_are(:tied, entries, members, entry, compare)
-
-  require members.has(index),
-    members.all_distinct(other => other),
-    versus(entries, index, entry, compare) == :tied
-  require every other in members { versus(entries, other, entry, compare) != :incomparable }
-
-  claim count_tied_before(index, entries, members, entry, compare)
-      + 1
-      + count_tied_after(index, entries, members, entry, compare)
-    == tied
-  claim count_that_are(:better, entries, members, entry, compare)
-      + tied
-      + count_that_are(:worse, entries, members, entry, compare)
-    == members.size
-
-  // The entry itself is the one member of its tie that's neither earlier nor later.
-  prove members.count(other => other == index) == 1
-}
-
-// A member's counts and the member itself make up its whole group.
 spec fn counts_add_up<Entry: Exact>(
   entries: [Entry],
   members: [Int],
@@ -52,15 +24,30 @@ spec fn counts_add_up<Entry: Exact>(
   index: Int,
   compare: fn(Entry, Entry) -> Comparison,
 ) -> Bool {
+  better = count_that_are(:better, entries, members, entry, compare)
   tied = count_that_are(:tied, entries, members, entry, compare)
-  count_tied_before(index, entries, members, entry, compare)
-        + 1
-        + count_tied_after(index, entries, members, entry, compare)
-      == tied
-    and count_that_are(:better, entries, members, entry, compare)
-        + tied
-        + count_that_are(:worse, entries, members, entry, compare)
-      == members.size
+  worse = count_that_are(:worse, entries, members, entry, compare)
+  earlier = count_tied_before(index, entries, members, entry, compare)
+  later = count_tied_after(index, entries, members, entry, compare)
+  earlier + 1 + later == tied and better + tied + worse == members.size
+}
+
+proof fn counts_cover_the_group<Entry: Exact>(
+  entries: [Entry],
+  members: [Int],
+  index: Int,
+  entry: Entry,
+  compare: fn(Entry, Entry) -> Comparison,
+) {
+  require members.has(index),
+    members.all_distinct(other => other),
+    versus(entries, index, entry, compare) == :tied
+  require every other in members { versus(entries, other, entry, compare) != :incomparable }
+
+  claim counts_add_up(entries, members, entry, index, compare)
+
+  // The entry itself is the one member of its tie that's neither earlier nor later.
+  prove members.count(other => other == index) == 1
 }
 
 pub proof fn counts_cover_each_group<Entry: Exact, Group: Key>(
