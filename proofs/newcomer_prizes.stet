@@ -2,10 +2,8 @@
 
 part of ranking
 
-// The amount for an eligible newcomer that equals the entries at the positions start..end.
-spec fn Purse.due_on_joining(self, start: Int, end: Int, odd_units: OddUnitRule) -> Int {
-  earlier = @eligible_in(start, end)
-  @share_due(@taken_before(start), earlier + 1, earlier, odd_units)
+spec fn Contest.is_well_formed(self, size: Int) -> Bool {
+  @lineup.is_in_range(size) and @purse.is_well_formed(@lineup.order.size)
 }
 
 proof fn newcomer_is_told_its_due<Entry: Exact, Group: Key>(

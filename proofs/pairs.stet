@@ -71,67 +71,3 @@ spec fn Lineup.agrees_up_to<Entry: Exact>(
     }
   }
 }
-
-// If these members and a newcomer make a small group, every pair of them agrees with the lineup.
-spec fn Lineup.is_checked_if_small<Entry: Exact>(
-  self,
-  entries: [Entry],
-  members: [Int],
-  compare: fn(Entry, Entry) -> Comparison,
-) -> Bool {
-  is_permutation(@order, members)
-    and if members.size < 64 {
-      have_one_order(entries, members, compare) and @agrees_up_to(@order.size, entries, compare)
-    }
-}
-
-// The newcomer makes no contradiction with itself, with one member or with two.
-spec fn fits_among<Entry: Exact>(
-  entries: [Entry],
-  members: [Int],
-  newcomer: Entry,
-  compare: fn(Entry, Entry) -> Comparison,
-) -> Bool {
-  compare(newcomer, newcomer) == :tied
-    and is_mutual(entries, members, newcomer, compare)
-    and every a in members {
-      every b in members {
-        first = versus(entries, a, newcomer, compare)
-        second = versus(entries, b, newcomer, compare)
-        a == b
-          or if between(entries, a, b, compare) == :better {
-            first == :better or second == :worse
-          } else {
-            first == second or first == :worse or second == :better
-          }
-      }
-    }
-}
-
-proof fn placed_newcomer_fits_in<Entry: Exact, Group: Key>(
-  entries: [Entry],
-  lineup: Lineup,
-  newcomer: Entry,
-  compare: fn(Entry, Entry) -> Comparison,
-  group: fn(Entry) -> Group,
-) {
-  spec members = members_of(entries, group(newcomer), compare, group)
-
-  require is_permutation(lineup.order, members), have_one_order(entries, members, compare)
-  require fits_among(entries, lineup.order, newcomer, compare)
-
-  claim fits_in(entries, newcomer, compare, group)
-
-  newcomer_keeps_one_order(entries, members, newcomer, compare)
-  newcomer_joins(entries, newcomer, compare, group)
-}
-
-proof fn newcomer_keeps_one_order<Entry: Exact>(
-  entries: [Entry],
-  members: [Int],
-  newcomer: Entry,
-  compare: fn(Entry, Entry) -> Comparison,
-) {
-  require have_one_order(entries, members, compare), fits_among(entries, members, newcomer, compare)
-  claim have_one_order(entries + [newcomer], members + [entries.size], compare)
-}

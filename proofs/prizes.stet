@@ -13,29 +13,6 @@ spec fn counts_the_eligible<Entry: Exact>(
   }
 }
 
-// The running totals are this list's, for all the places that the group and a newcomer can reach.
-spec fn Purse.holds(self, list: [Int]) -> Bool {
-  every count in 0..@taken.size + 1 { @total_up_to(count) == worth_of(list, count) }
-}
-
-// The members at the first `count` positions have their amounts.
-spec fn Purse.has_paid(
-  self,
-  lineup: Lineup,
-  amounts: [Int?],
-  count: Int,
-  odd_units: OddUnitRule,
-) -> Bool {
-  every tie in 0..lineup.bounds.size - 1 {
-    every at, index in lineup.order {
-      if at < count and lineup.bounds[tie] <= at < lineup.bounds[tie + 1] {
-        paid_to(amounts, index)
-          == @due_at(at, lineup.bounds[tie], lineup.bounds[tie + 1], odd_units)
-      }
-    }
-  }
-}
-
 // Counts the contenders that pass a test, if the members that do are at the positions from..to.
 proof fn contenders_in_span<Entry: Exact>(
   entries: [Entry],

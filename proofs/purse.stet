@@ -1,4 +1,4 @@
-// Why a purse is never overspent, whatever the comparison says.
+// The terms that describe a purse, and why it's never overspent, whatever the comparison says.
 
 part of ranking
 
@@ -24,10 +24,6 @@ spec fn Purse.is_well_formed(self, size: Int) -> Bool {
   @has_sound_totals() and @never_rises() and are_running_counts(@taken, size)
 }
 
-spec fn Contest.is_well_formed(self, size: Int) -> Bool {
-  @lineup.is_in_range(size) and @purse.is_well_formed(@lineup.order.size)
-}
-
 spec fn Purse.has_sound_totals(self) -> Bool {
   @totals.size > 0 and never_falls(@totals) and every total in @totals { 0 <= total <= @total }
 }
@@ -35,6 +31,11 @@ spec fn Purse.has_sound_totals(self) -> Bool {
 // What the first `count` places are worth, going by the running totals.
 spec fn Purse.total_up_to(self, count: Int) -> Int {
   if count < 0 or @totals.size == 0 { 0 } else { @totals[min(count, @totals.size - 1)] }
+}
+
+// The running totals are this list's, for all the places that the group and a newcomer can reach.
+spec fn Purse.holds(self, list: [Int]) -> Bool {
+  every count in 0..@taken.size + 1 { @total_up_to(count) == worth_of(list, count) }
 }
 
 // The prize for the place that has `ahead` places before it, going by the running totals.
@@ -45,20 +46,6 @@ spec fn Purse.never_rises(self) -> Bool {
   every late in 0..@taken.size {
     every early in 0..late { @prize_at(early) >= @prize_at(late) }
   }
-}
-
-proof fn purse_never_rises(purse: Purse, list: [Int]) {
-  require is_good_list(list), purse.holds(list)
-  claim purse.never_rises()
-}
-
-// Each of a pool's prizes is at least that of its last place, or of any later one.
-proof fn pool_covers_a_later_prize(purse: Purse, ahead: Int, size: Int, later: Int) {
-  require purse.never_rises(), ahead >= 0, size >= 0, ahead + size - 1 <= later < purse.taken.size
-  decreases size
-  claim purse.prize_at(later) * size <= purse.total_up_to(ahead + size) - purse.total_up_to(ahead)
-
-  if size > 0 { pool_covers_a_later_prize(purse, ahead, size - 1, later) }
 }
 
 // A share of the pool of the `size` places that follow the first `ahead`.
@@ -87,6 +74,30 @@ spec fn Purse.due_at(self, at: Int, start: Int, end: Int, odd_units: OddUnitRule
   @share_due(@taken_before(start), @eligible_in(start, end), @eligible_in(start, at), odd_units)
 }
 
+// The members at the first `count` positions have their amounts.
+spec fn Purse.has_paid(
+  self,
+  lineup: Lineup,
+  amounts: [Int?],
+  count: Int,
+  odd_units: OddUnitRule,
+) -> Bool {
+  every tie in 0..lineup.bounds.size - 1 {
+    every at, index in lineup.order {
+      if at < count and lineup.bounds[tie] <= at < lineup.bounds[tie + 1] {
+        paid_to(amounts, index)
+          == @due_at(at, lineup.bounds[tie], lineup.bounds[tie + 1], odd_units)
+      }
+    }
+  }
+}
+
+// The amount for an eligible newcomer that equals the entries at the positions start..end.
+spec fn Purse.due_on_joining(self, start: Int, end: Int, odd_units: OddUnitRule) -> Int {
+  earlier = @eligible_in(start, end)
+  @share_due(@taken_before(start), earlier + 1, earlier, odd_units)
+}
+
 // The most that any rule pays out before a position in the tie start..end.
 spec fn Purse.spent_before(self, at: Int, start: Int, end: Int) -> Int {
   @total_up_to(@taken_before(start))
@@ -97,6 +108,20 @@ spec fn Purse.spent_before(self, at: Int, start: Int, end: Int) -> Int {
 spec fn first_shares(pool: Int, size: Int, count: Int) -> Int {
   opaque
   if size < 1 { 0 } else { count * (pool / size) + min(count, pool % size) }
+}
+
+proof fn purse_never_rises(purse: Purse, list: [Int]) {
+  require is_good_list(list), purse.holds(list)
+  claim purse.never_rises()
+}
+
+// Each of a pool's prizes is at least that of its last place, or of any later one.
+proof fn pool_covers_a_later_prize(purse: Purse, ahead: Int, size: Int, later: Int) {
+  require purse.never_rises(), ahead >= 0, size >= 0, ahead + size - 1 <= later < purse.taken.size
+  decreases size
+  claim purse.prize_at(later) * size <= purse.total_up_to(ahead + size) - purse.total_up_to(ahead)
+
+  if size > 0 { pool_covers_a_later_prize(purse, ahead, size - 1, later) }
 }
 
 proof fn tie_spends_only_its_pool(
