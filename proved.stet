@@ -41,7 +41,7 @@ pub fn ranks(entries: [Entry], convention: Convention) -> List<Rank?> {
     every i in 0..entries.size {
       every j in 0..entries.size {
         if ranking.are_rivals(entries, i, j, compare, group)
-            and members(entries, entries[i].group).size <= 64 {
+            and ranking.is_in_a_small_group(entries, i, compare, group) {
           result[i] is some(a) and result[j] is some(b) and match compare(entries[i], entries[j]) {
             :better => a < b
             :worse => a > b
@@ -60,7 +60,7 @@ pub fn ranks(entries: [Entry], convention: Convention) -> List<Rank?> {
 
 spec fn muddles_a_small_group(entries: [Entry]) -> Bool {
   any index in 0..entries.size {
-    ranking.is_among_at_most(64, entries, index, compare, group)
+    ranking.is_in_a_small_group(entries, index, compare, group)
       and not ranking.orders_its_group(entries, index, compare, group)
   }
 }

@@ -71,7 +71,7 @@ pub fn standings<Entry, Group: Key + Copy>(
   // one hides a contradiction.
   claim if succeeds {
     every index in 0..entries.size {
-      if is_among_at_most(64, entries, index, compare, group) {
+      if is_in_a_small_group(entries, index, compare, group) {
         orders_its_group(entries, index, compare, group)
       }
     }
@@ -107,7 +107,7 @@ pub fn standings<Entry, Group: Key + Copy>(
       if orders_its_group(entries, index, compare, group) {
         stands_right(found, entries, index, compare, group)
       } else {
-        found[index] is none or not is_among_at_most(64, entries, index, compare, group)
+        found[index] is none or not is_in_a_small_group(entries, index, compare, group)
       }
     }
 
@@ -253,7 +253,7 @@ pub fn newcomer_standings<Entry, Group: Key + Copy>(
       )
     }
 
-    proof if lineup.order.size < 64 {
+    proof if counts_as_small(lineup.order.size + 1) {
       placed_newcomer_fits_in(entries, lineup, newcomer, compare, group)
     }
 
@@ -310,7 +310,7 @@ pub fn prizes<Entry, Group: Key + Copy>(
         paid_to(result.amounts, index)
           == prize_due(entries, rivals, index, list, odd_units, compare, is_eligible)
       } else {
-        not is_among_at_most(64, entries, index, compare, group)
+        not is_in_a_small_group(entries, index, compare, group)
       }
     }
   }
@@ -362,7 +362,7 @@ pub fn prizes<Entry, Group: Key + Copy>(
           paid_to(amounts, index)
             == prize_due(entries, rivals, index, list, odd_units, compare, is_eligible)
         } else {
-          not is_among_at_most(64, entries, index, compare, group)
+          not is_in_a_small_group(entries, index, compare, group)
         }
     }
 
@@ -564,7 +564,7 @@ pub fn newcomer_prizes<Entry, Group: Key + Copy>(
       )
     }
 
-    proof if contest.lineup.order.size < 64 {
+    proof if counts_as_small(contest.lineup.order.size + 1) {
       placed_newcomer_fits_in(entries, contest.lineup, newcomer, compare, group)
     }
 

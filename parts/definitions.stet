@@ -246,16 +246,19 @@ pub spec fn orders_its_group<Entry: Exact, Group: Key>(
     and have_one_order(entries, members_of(entries, group(entries[index]), compare, group), compare)
 }
 
-// The entry at this index is rankable, and its group has at most `size` rankable entries.
-pub spec fn is_among_at_most<Entry: Exact, Group: Key>(
-  size: Int,
+// A group of this many rankable entries is promised a check of every pair. The code has its own
+// `is_small_group`, so that a slip in the limit there breaks a proof.
+pub spec fn counts_as_small(size: Int) -> Bool { size <= 64 }
+
+// The entry at this index is rankable, and its group is small.
+pub spec fn is_in_a_small_group<Entry: Exact, Group: Key>(
   entries: [Entry],
   index: Int,
   compare: fn(Entry, Entry) -> Comparison,
   group: fn(Entry) -> Group,
 ) -> Bool {
   between(entries, index, index, compare) != :incomparable
-    and members_of(entries, group(entries[index]), compare, group).size <= size
+    and counts_as_small(members_of(entries, group(entries[index]), compare, group).size)
 }
 
 // The entry at this index ties with every member, both ways round.
@@ -334,7 +337,7 @@ pub spec fn fits_in<Entry: Exact, Group: Key>(
   }
 }
 
-// The newcomer fits in, unless its group would have more than 64 rankable entries with it.
+// The newcomer fits in, unless its group would be large with it.
 pub spec fn fits_in_if_small<Entry: Exact, Group: Key>(
   entries: [Entry],
   newcomer: Entry,
@@ -342,7 +345,7 @@ pub spec fn fits_in_if_small<Entry: Exact, Group: Key>(
   group: fn(Entry) -> Group,
 ) -> Bool {
   fits_in(entries, newcomer, compare, group)
-    or members_of(entries, group(newcomer), compare, group).size + 1 > 64
+    or not counts_as_small(members_of(entries, group(newcomer), compare, group).size + 1)
 }
 
 // If the newcomer has a standing, it counts its group's members, and comes after all of them.

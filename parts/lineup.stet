@@ -30,7 +30,7 @@ fn checked_lineup<Entry>(
     not are_spoiled(entries, members, compare)
   }
 
-  claim if succeeds and group_size <= 64 {
+  claim if succeeds and counts_as_small(group_size) {
     have_one_order(entries, members, compare)
       and result.agrees_up_to(result.order.size, entries, compare)
   }
@@ -203,7 +203,9 @@ fn Lineup.standing_of_newcomer<Entry>(
   }
 
   claim if succeeds { result.ahead + result.tied_earlier <= @order.size }
-  claim if succeeds and @order.size < 64 and @agrees_up_to(@order.size, entries, compare) {
+  claim if succeeds
+      and counts_as_small(@order.size + 1)
+      and @agrees_up_to(@order.size, entries, compare) {
     fits_among(entries, @order, newcomer, compare)
   }
 

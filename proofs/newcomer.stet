@@ -179,7 +179,7 @@ spec fn Lineup.is_checked_if_small<Entry: Exact>(
   compare: fn(Entry, Entry) -> Comparison,
 ) -> Bool {
   is_permutation(@order, members)
-    and if members.size < 64 {
+    and if counts_as_small(members.size + 1) {
       have_one_order(entries, members, compare) and @agrees_up_to(@order.size, entries, compare)
     }
 }
