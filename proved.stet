@@ -330,9 +330,7 @@ pub fn check_consistent(entries: [Entry]) {
 
 // Each newcomer's rank is the one that the definitions give it, once it's the last of the entries.
 pub fn newcomer_ranks(entries: [Entry], newcomers: [Entry], convention: Convention) -> List<Rank?> {
-  spec can_be_placed = every newcomer in newcomers {
-    ranking.fits_in(entries, newcomer, compare, group)
-  }
+  spec can_be_placed = ranking.all_fit_in(entries, newcomers, compare, group)
 
   claim never panics
   claim if spoils_a_group(entries, newcomers) { fails }
@@ -383,7 +381,7 @@ pub fn is_told_its_real_rank(
 ) -> Bool {
   require index < newcomers.size
   claim if ranking.orders_each_group(entries + [newcomers[index]], compare, group)
-      and every newcomer in newcomers { ranking.fits_in(entries, newcomer, compare, group) } {
+      and ranking.all_fit_in(entries, newcomers, compare, group) {
     succeeds and result
   }
 
@@ -495,7 +493,7 @@ pub fn is_told_its_real_prize(
   claim if ranking.orders_each_group(entries + [newcomers[index]], compare, group)
       and have_good_lists(entries, lists)
       and have_good_lists(newcomers, lists)
-      and every newcomer in newcomers { ranking.fits_in(entries, newcomer, compare, group) } {
+      and ranking.all_fit_in(entries, newcomers, compare, group) {
     succeeds and result
   }
 

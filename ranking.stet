@@ -13,7 +13,7 @@
 pub module
 
 part parts/comparison, parts/definitions, parts/lineup, parts/pairs, parts/prize_definitions
-part parts/purse, parts/standing, parts/tier, parts/wildcards
+part parts/newcomers, parts/purse, parts/standing, parts/tier, parts/wildcards
 part proofs/counting, proofs/fair_prizes, proofs/lineup, proofs/newcomer
 part proofs/newcomer_prizes
 part proofs/pairs
@@ -166,98 +166,35 @@ pub fn newcomer_standings<Entry, Group: Key + Copy>(
   compare: fn(Entry, Entry) -> Comparison,
   group: fn(Entry) -> Group = one_group,
 ) -> List<Standing?> fails InconsistentComparison {
-  spec can_be_placed = every newcomer in newcomers { fits_in(entries, newcomer, compare, group) }
+  spec all_fit = all_fit_in(entries, newcomers, compare, group)
 
   claim if succeeds { marks_unrankable(result, newcomers, compare) }
-  claim if can_be_placed {
-    succeeds and every index, newcomer in newcomers {
-      would_stand(result[index], entries, newcomer, compare, group)
-    }
-  }
-
-  claim if succeeds {
-    every newcomer in newcomers { fits_in_if_small(entries, newcomer, compare, group) }
-  }
-
-  claim if succeeds {
-    every newcomer in newcomers { not has_a_spoiled_group(entries, newcomer, compare, group) }
+  claim if succeeds { join_acceptable_groups(entries, newcomers, compare, group) }
+  claim if all_fit {
+    succeeds and would_all_stand(result, entries, newcomers, compare, group)
   }
 
   groups = members_by_group(entries, compare, group)
-  var lineups = Map<Group, Lineup>(), tried = Set<Group>(), found = List<Standing?>()
+  var joined_groups = Map<Group, JoinedGroup>(), found = List<Standing?>()
   for index, newcomer in newcomers {
     invariant marks_unrankable(found, newcomers[..index], compare)
-    invariant every _, lineup in lineups { lineup.is_in_range(entries.size) }
-    invariant if can_be_placed {
-      every done in 0..index {
-        would_stand(found[done], entries, newcomers[done], compare, group)
-      }
-    }
-
-    invariant if can_be_placed {
-      every key, lineup in lineups {
-        lineup.is_of(entries, members_of(entries, key, compare, group), compare)
-      }
-    }
-
-    invariant every done in 0..index { fits_in_if_small(entries, newcomers[done], compare, group) }
-    invariant every key, lineup in lineups {
-      lineup.is_checked_if_small(entries, members_of(entries, key, compare, group), compare)
-    }
-
-    invariant every done in newcomers[..index] {
-      not has_a_spoiled_group(entries, done, compare, group)
-    }
-
-    invariant every key, _ in lineups {
-      not are_spoiled(entries, members_of(entries, key, compare, group), compare)
-    }
+    invariant join_acceptable_groups(entries, newcomers[..index], compare, group)
+    invariant if all_fit { would_all_stand(found, entries, newcomers, compare, group) }
+    invariant every _, joined in joined_groups { joined.lineup.is_in_range(entries.size) }
+    invariant every key, joined in joined_groups { joined.is_for(key, entries, compare, group) }
 
     if not is_rankable(newcomer, compare) {
       found.push(none)
       continue
     }
 
+    proof newcomer_finds_its_group(entries, groups, newcomer, compare, group)
     key = group(newcomer)
-    proof members_are_listed(entries, key, compare, group)
-    prove groups.has(key) or members_of(entries, key, compare, group).size == 0
-    proof if can_be_placed { newcomer_joins(entries, newcomer, compare, group) }
-    lineup = lineups.get_or_insert_by(key, () => {
-      members: [Int] = groups.get(key) else []
-      checked_lineup(entries, members, members.size + 1, compare)
+    edit joined = joined_groups.get_or_insert_by(key, () => {
+      JoinedGroup.new(entries, groups.get(key) else [], compare)
     })
 
-    proof if can_be_placed {
-      newcomer_follows(entries, members_of(entries, key, compare, group), lineup, newcomer, compare)
-    }
-
-    standing = lineup.standing_of_newcomer(entries, newcomer, entries.size + index, compare)
-    lineup.check_outsider(
-      entries,
-      newcomer,
-      entries.size + index,
-      standing,
-      key,
-      edit tried,
-      compare,
-    )
-    proof if can_be_placed {
-      positions_are_counts(
-        entries,
-        members_of(entries, key, compare, group),
-        lineup,
-        standing,
-        newcomer,
-        entries.size,
-        compare,
-      )
-    }
-
-    proof if counts_as_small(lineup.order.size + 1) {
-      placed_newcomer_fits_in(entries, lineup, newcomer, compare, group)
-    }
-
-    found.push(standing)
+    found.push(joined.place(entries, newcomer, entries.size + index, compare))
   }
 
   found
@@ -436,80 +373,34 @@ pub fn newcomer_prizes<Entry, Group: Key + Copy>(
   group: fn(Entry) -> Group = one_group,
   is_eligible: fn(Entry) -> Bool = everyone,
 ) -> List<Int?> fails InconsistentComparison | BadPrizeList {
-  spec can_be_placed = every newcomer in newcomers { fits_in(entries, newcomer, compare, group) }
+  spec all_fit = all_fit_in(entries, newcomers, compare, group)
 
   claim if succeeds { marks_unrankable(result, newcomers, compare) }
-  claim if succeeds and can_be_placed {
-    every index, newcomer in newcomers {
-      if result[index] is some(amount) {
-        list = prize_list(group(newcomer))
-        amount == prize_once_added(entries, newcomer, list, odd_units, compare, group, is_eligible)
-      }
-    }
+  claim if succeeds { join_acceptable_groups(entries, newcomers, compare, group) }
+  claim if succeeds { have_good_lists(newcomers, compare, prize_list, group) }
+  claim if succeeds and all_fit {
+    would_be_due(result, entries, newcomers, compare, prize_list, odd_units, group, is_eligible)
   }
 
-  claim if succeeds {
-    every newcomer in newcomers {
-      fits_in_if_small(entries, newcomer, compare, group)
-        and (compare(newcomer, newcomer) == :incomparable
-          or is_good_list(prize_list(group(newcomer))))
-    }
-  }
-
-  claim if succeeds {
-    every newcomer in newcomers { not has_a_spoiled_group(entries, newcomer, compare, group) }
-  }
-
-  claim if fails InconsistentComparison(_) { not can_be_placed }
+  claim if fails InconsistentComparison(_) { not all_fit }
   claim if fails BadPrizeList { place } {
-    any newcomer in newcomers {
-      compare(newcomer, newcomer) != :incomparable
-        and is_first_bad_at(prize_list(group(newcomer)), place)
-    }
+    have_a_list_bad_at(place, newcomers, compare, prize_list, group)
   }
 
   groups = members_by_group(entries, compare, group)
-  var contests = Map<Group, Contest>(), tried = Set<Group>(), amounts = List<Int?>()
+  var contests = Map<Group, Contest>(), amounts = List<Int?>()
   for index, newcomer in newcomers {
     invariant marks_unrankable(amounts, newcomers[..index], compare)
+    invariant join_acceptable_groups(entries, newcomers[..index], compare, group)
+    invariant have_good_lists(newcomers[..index], compare, prize_list, group)
+    invariant if all_fit {
+      would_be_due(amounts, entries, newcomers, compare, prize_list, odd_units, group, is_eligible)
+    }
+
     invariant every _, contest in contests { contest.is_well_formed(entries.size) }
-    invariant if can_be_placed {
-      every done in 0..index {
-        if amounts[done] is some(told) {
-          asker = newcomers[done]
-          list = prize_list(group(asker))
-          told == prize_once_added(entries, asker, list, odd_units, compare, group, is_eligible)
-        }
-      }
-    }
-
-    invariant if can_be_placed {
-      every key, contest in contests {
-        contest.lineup.is_of(entries, members_of(entries, key, compare, group), compare)
-      }
-    }
-
-    invariant every done in newcomers[..index] {
-      fits_in_if_small(entries, done, compare, group)
-        and (compare(done, done) == :incomparable or is_good_list(prize_list(group(done))))
-    }
-
     invariant every key, contest in contests {
-      contest.lineup.is_checked_if_small(entries, members_of(entries, key, compare, group), compare)
-    }
-
-    invariant every key, contest in contests {
-      is_good_list(prize_list(key))
-        and contest.purse.holds(prize_list(key))
-        and counts_the_eligible(contest.purse.taken, entries, contest.lineup.order, is_eligible)
-    }
-
-    invariant every done in newcomers[..index] {
-      not has_a_spoiled_group(entries, done, compare, group)
-    }
-
-    invariant every key, _ in contests {
-      not are_spoiled(entries, members_of(entries, key, compare, group), compare)
+      contest.joined.is_for(key, entries, compare, group)
+        and contest.pays_from(prize_list(key), entries, is_eligible)
     }
 
     if not is_rankable(newcomer, compare) {
@@ -517,58 +408,26 @@ pub fn newcomer_prizes<Entry, Group: Key + Copy>(
       continue
     }
 
+    proof newcomer_finds_its_group(entries, groups, newcomer, compare, group)
     key = group(newcomer)
-    proof members_are_listed(entries, key, compare, group)
-    prove groups.has(key) or members_of(entries, key, compare, group).size == 0
-    proof if can_be_placed { newcomer_joins(entries, newcomer, compare, group) }
-    contest = contests.get_or_insert_by(key, () => {
-      members: [Int] = groups.get(key) else []
-      lineup = checked_lineup(entries, members, members.size + 1, compare)
-      purse = Purse.new(prize_list(key), entries, lineup, is_eligible)
-      Contest { lineup, purse }
+    edit contest = contests.get_or_insert_by(key, () => {
+      joined = JoinedGroup.new(entries, groups.get(key) else [], compare)
+      purse = Purse.new(prize_list(key), entries, joined.lineup, is_eligible)
+      Contest { joined, purse }
     })
 
-    proof if can_be_placed {
-      rivals = members_of(entries, key, compare, group)
-      newcomer_follows(entries, rivals, contest.lineup, newcomer, compare)
-    }
-
     // An ineligible newcomer is placed too, so that it's refused whenever its rank would be.
-    standing = contest.lineup.standing_of_newcomer(entries, newcomer, entries.size + index, compare)
-    contest.lineup.check_outsider(
-      entries,
-      newcomer,
-      entries.size + index,
-      standing,
-      key,
-      edit tried,
-      compare,
-    )
-    amount = if is_eligible(newcomer) {
-      contest.purse.share_of_newcomer(standing, odd_units)
-    } else {
-      0
-    }
-
-    proof if can_be_placed {
+    standing = contest.joined.place(entries, newcomer, entries.size + index, compare)
+    proof if all_fit {
+      list = prize_list(key)
       newcomer_is_told_its_due(
-        entries,
-        contest,
-        newcomer,
-        standing,
-        prize_list(key),
-        odd_units,
-        compare,
-        group,
-        is_eligible,
+        entries, contest, newcomer, standing, list, odd_units, compare, group, is_eligible,
       )
     }
 
-    proof if counts_as_small(contest.lineup.order.size + 1) {
-      placed_newcomer_fits_in(entries, contest.lineup, newcomer, compare, group)
-    }
-
-    amounts.push(amount)
+    amounts.push(
+      if is_eligible(newcomer) { contest.purse.share_of_newcomer(standing, odd_units) } else { 0 }
+    )
   }
 
   amounts

@@ -348,6 +348,30 @@ pub spec fn fits_in_if_small<Entry: Exact, Group: Key>(
     or not counts_as_small(members_of(entries, group(newcomer), compare, group).size + 1)
 }
 
+// Each newcomer fits in, though they needn't all fit in together.
+pub spec fn all_fit_in<Entry: Exact, Group: Key>(
+  entries: [Entry],
+  newcomers: [Entry],
+  compare: fn(Entry, Entry) -> Comparison,
+  group: fn(Entry) -> Group,
+) -> Bool {
+  every newcomer in newcomers { fits_in(entries, newcomer, compare, group) }
+}
+
+// No newcomer joins a group that has to be refused: one that's small and inconsistent with the
+// newcomer in it, or one that a wildcard spoils.
+pub spec fn join_acceptable_groups<Entry: Exact, Group: Key>(
+  entries: [Entry],
+  newcomers: [Entry],
+  compare: fn(Entry, Entry) -> Comparison,
+  group: fn(Entry) -> Group,
+) -> Bool {
+  every newcomer in newcomers {
+    fits_in_if_small(entries, newcomer, compare, group)
+      and not has_a_spoiled_group(entries, newcomer, compare, group)
+  }
+}
+
 // If the newcomer has a standing, it counts its group's members, and comes after all of them.
 pub spec fn would_stand<Entry: Exact, Group: Key>(
   standing: Standing?,
@@ -364,5 +388,18 @@ pub spec fn would_stand<Entry: Exact, Group: Key>(
       entries.size,
       compare,
     )
+  }
+}
+
+// Each of these standings is the one that its newcomer would have.
+pub spec fn would_all_stand<Entry: Exact, Group: Key>(
+  standings: [Standing?],
+  entries: [Entry],
+  newcomers: [Entry],
+  compare: fn(Entry, Entry) -> Comparison,
+  group: fn(Entry) -> Group,
+) -> Bool {
+  standings.size <= newcomers.size and every index, standing in standings {
+    would_stand(standing, entries, newcomers[index], compare, group)
   }
 }

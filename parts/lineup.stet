@@ -176,75 +176,3 @@ fn Lineup.write_standings(self, edit standings: [Standing?]) {
     }
   }
 }
-
-// Returns where a rankable newcomer would stand if it were passed after all the entries. A failure
-// calls it by `index`.
-fn Lineup.standing_of_newcomer<Entry>(
-  self,
-  entries: [Entry],
-  newcomer: Entry,
-  index: Size,
-  compare: fn(Entry, Entry) -> Comparison,
-) -> Standing fails InconsistentComparison {
-  spec can_be_placed = @is_sound(entries, compare)
-    and follows_the_order(entries, @order, newcomer, compare)
-    and is_mutual(entries, @order, newcomer, compare)
-    and compare(newcomer, newcomer) == :tied
-
-  proved require @is_in_range(entries.size)
-
-  claim if can_be_placed {
-    succeeds
-      and divides(entries, @order, newcomer, result.ahead, @order.size - result.behind, compare)
-      and result.distinct_ahead < @bounds.size
-      and @bounds[result.distinct_ahead] == result.ahead
-      and result.ahead + result.tied_earlier + result.behind == @order.size
-      and result.tied_later == 0
-  }
-
-  claim if succeeds { result.ahead + result.tied_earlier <= @order.size }
-  claim if succeeds
-      and counts_as_small(@order.size + 1)
-      and @agrees_up_to(@order.size, entries, compare) {
-    fits_among(entries, @order, newcomer, compare)
-  }
-
-  check_ties_with_itself(newcomer, index, compare)
-
-  starts = @bounds[..@bounds.size - 1]
-  tie = starts.partition_point(start => compare(entries[@order[start]], newcomer) == :better)
-  start = @bounds[tie]
-  var end = start
-  if tie < starts.size {
-    match compare(entries[@order[start]], newcomer) {
-      :tied => end = @bounds[tie + 1]
-      :worse => {}
-      :better | :incomparable => fail InconsistentComparison { first: @order[start], second: index }
-    }
-  }
-
-  proof if can_be_placed { newcomer_divides(entries, self, newcomer, tie, end, compare) }
-
-  // The search only saw the first entries of ties. A near miss may do differently against the last,
-  // so the newcomer's place has to agree with both ends of each tie around it.
-  for near in max(tie - 1, 0)..min(tie + 2, starts.size) {
-    for at in [@bounds[near], @bounds[near + 1] - 1] {
-      expected: Comparison = if at < start { :worse } else if at < end { :tied } else { :better }
-      if compare(newcomer, entries[@order[at]]) != expected {
-        fail InconsistentComparison { first: @order[at], second: index }
-      }
-    }
-  }
-
-  if is_small_group(@order.size + 1) {
-    check_place(entries, @order, newcomer, index, start, end, compare)
-  }
-
-  Standing {
-    ahead: start,
-    distinct_ahead: tie,
-    tied_earlier: end - start,
-    tied_later: 0,
-    behind: @order.size - end,
-  }
-}

@@ -18,6 +18,31 @@ pub spec fn is_first_bad_at(list: [Int], place: Int) -> Bool {
   is_bad_at(list, place) and every at in 0..place - 1 { not is_bad_at(list, at + 1) }
 }
 
+// The group of each rankable one of these entries has a good list.
+pub spec fn have_good_lists<Entry: Exact, Group: Key>(
+  entries: [Entry],
+  compare: fn(Entry, Entry) -> Comparison,
+  prize_list: fn(Group) -> List<Int>,
+  group: fn(Entry) -> Group,
+) -> Bool {
+  every entry in entries {
+    compare(entry, entry) == :incomparable or is_good_list(prize_list(group(entry)))
+  }
+}
+
+// This place is the first at fault in the list of some rankable entry's group.
+pub spec fn have_a_list_bad_at<Entry: Exact, Group: Key>(
+  place: Int,
+  entries: [Entry],
+  compare: fn(Entry, Entry) -> Comparison,
+  prize_list: fn(Group) -> List<Int>,
+  group: fn(Entry) -> Group,
+) -> Bool {
+  any entry in entries {
+    compare(entry, entry) != :incomparable and is_first_bad_at(prize_list(group(entry)), place)
+  }
+}
+
 // What the entry at this index is paid.
 pub spec fn paid_to(amounts: [Int?], index: Int) -> Int {
   if 0 <= index < amounts.size and amounts[index] is some(amount) { amount } else { 0 }
@@ -115,4 +140,24 @@ pub spec fn prize_once_added<Entry: Exact, Group: Key>(
   joined = entries + [newcomer]
   members = members_of(joined, group(newcomer), compare, group)
   prize_due(joined, members, entries.size, list, odd_units, compare, is_eligible)
+}
+
+// Each of these amounts is the one that its newcomer would get.
+pub spec fn would_be_due<Entry: Exact, Group: Key>(
+  amounts: [Int?],
+  entries: [Entry],
+  newcomers: [Entry],
+  compare: fn(Entry, Entry) -> Comparison,
+  prize_list: fn(Group) -> List<Int>,
+  odd_units: OddUnitRule,
+  group: fn(Entry) -> Group,
+  is_eligible: fn(Entry) -> Bool,
+) -> Bool {
+  amounts.size <= newcomers.size and every index, told in amounts {
+    if told is some(amount) {
+      newcomer = newcomers[index]
+      list = prize_list(group(newcomer))
+      amount == prize_once_added(entries, newcomer, list, odd_units, compare, group, is_eligible)
+    }
+  }
 }

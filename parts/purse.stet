@@ -213,8 +213,8 @@ fn Purse.amount_at(self, at: Int, start: Int, end: Int, odd_units: OddUnitRule) 
   @share(ahead, @taken[end] - ahead, @taken[at] - ahead, odd_units)
 }
 
-// What's worked out once for a group, however many newcomers join it.
-type Contest { lineup: Lineup, purse: Purse }
+// A group that newcomers join, with the prizes that they'd play for.
+type Contest { joined: JoinedGroup, purse: Purse }
 
 // Returns the amount for an eligible newcomer, whose standing counts ineligible entries too.
 fn Purse.share_of_newcomer(self, standing: Standing, odd_units: OddUnitRule) -> Int {

@@ -28,33 +28,26 @@ fn Lineup.check_first_tie<Entry>(self, entries: [Entry], compare: fn(Entry, Entr
 
 // A group that's all one tie is consistent even if it has a wildcard, until a newcomer comes that
 // doesn't join the tie. Any such outsider shows the wildcard up, so only a group's first is tried
-// against every entry, and `tried` has the keys of the groups that have had one.
-fn Lineup.check_outsider<Entry, Group: Key + Copy>(
-  self,
+// against every entry.
+fn JoinedGroup.check_outsider<Entry>(
+  edit self,
   entries: [Entry],
   newcomer: Entry,
   index: Size,
   standing: Standing,
-  key: Group,
-  edit tried: Set<Group>,
   compare: fn(Entry, Entry) -> Comparison,
 ) fails InconsistentComparison {
-  from key
+  proved require @lineup.is_in_range(entries.size)
 
-  spec end = standing.ahead + standing.tied_earlier
+  claim @members == old @members and identical(@lineup, old @lineup)
+  claim if @lineup.has_place_for(newcomer, standing, entries, compare) { succeeds }
 
-  proved require @is_in_range(entries.size)
+  is_outsider = @lineup.is_one_tie() and standing.tied_earlier == 0
+  if not is_outsider or @has_tried_outsider or is_small_group(@lineup.order.size + 1) { return }
 
-  claim if @bounds.has(standing.ahead)
-      and divides(entries, @order, newcomer, standing.ahead, end, compare) {
-    succeeds
-  }
-
-  if not @is_one_tie() or standing.tied_earlier > 0 or is_small_group(@order.size + 1) { return }
-  if tried.add(key) {
-    expected: Comparison = if standing.ahead == 0 { :worse } else { :better }
-    check_all_are(expected, entries, @order, newcomer, index, compare)
-  }
+  @has_tried_outsider = true
+  expected: Comparison = if standing.ahead == 0 { :worse } else { :better }
+  check_all_are(expected, entries, @lineup.order, newcomer, index, compare)
 }
 
 fn Lineup.is_one_tie(self) -> Bool { @bounds.size == 2 }

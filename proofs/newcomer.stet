@@ -3,6 +3,49 @@
 
 part of ranking
 
+// What `checked_lineup` has shown of the members, counting a newcomer towards their number.
+spec fn JoinedGroup.is_checked<Entry: Exact>(
+  self,
+  entries: [Entry],
+  compare: fn(Entry, Entry) -> Comparison,
+) -> Bool {
+  has_one_order = have_one_order(entries, @members, compare)
+  are_members(entries, @members, compare)
+    and is_permutation(@lineup.order, @members)
+    and not are_spoiled(entries, @members, compare)
+    and (if has_one_order { @lineup.is_sound(entries, compare) })
+    and if counts_as_small(@members.size + 1) {
+      has_one_order and @lineup.agrees_up_to(@lineup.order.size, entries, compare)
+    }
+}
+
+// This is the group with this key, and it has passed its checks.
+spec fn JoinedGroup.is_for<Entry: Exact, Group: Key>(
+  self,
+  key: Group,
+  entries: [Entry],
+  compare: fn(Entry, Entry) -> Comparison,
+  group: fn(Entry) -> Group,
+) -> Bool {
+  @members == members_of(entries, key, compare, group) and @is_checked(entries, compare)
+}
+
+// The standing puts the newcomer at the end of a tie, or between two, and that's where it belongs.
+spec fn Lineup.has_place_for<Entry: Exact>(
+  self,
+  newcomer: Entry,
+  standing: Standing,
+  entries: [Entry],
+  compare: fn(Entry, Entry) -> Comparison,
+) -> Bool {
+  end = standing.ahead + standing.tied_earlier
+  divides(entries, @order, newcomer, standing.ahead, end, compare)
+    and standing.distinct_ahead < @bounds.size
+    and @bounds[standing.distinct_ahead] == standing.ahead
+    and end + standing.behind == @order.size
+    and standing.tied_later == 0
+}
+
 // Entries that equal each other do the same against the newcomer. Whatever is ahead of an entry
 // that the newcomer doesn't beat is better than the newcomer.
 spec fn follows_the_order<Entry: Exact>(
@@ -70,6 +113,28 @@ proof fn newcomer_divides<Entry: Exact>(
   prove if tie < bounds.size - 1 { is_tie(entries, order, start, bounds[tie + 1], compare) }
 }
 
+// If the members have one order with a newcomer among them, they have one without it.
+proof fn members_keep_their_order<Entry: Exact>(
+  entries: [Entry],
+  members: [Int],
+  newcomer: Entry,
+  compare: fn(Entry, Entry) -> Comparison,
+) {
+  spec joined = entries + [newcomer]
+  spec all = members + [entries.size]
+
+  require are_indexes(members, entries.size), have_one_order(joined, all, compare)
+
+  claim have_one_order(entries, members, compare)
+
+  prove every a in members { 0 <= a < entries.size and all.has(a) }
+  prove every a in members {
+    every b in members {
+      between(entries, a, b, compare) == between(joined, a, b, compare)
+    }
+  }
+}
+
 // The newcomer would be the last member of its group, whose other members keep their order.
 pub proof fn newcomer_joins<Entry: Exact, Group: Key>(
   entries: [Entry],
@@ -92,12 +157,34 @@ pub proof fn newcomer_joins<Entry: Exact, Group: Key>(
       .filter(index => is_member(joined, index, group(newcomer), compare, group))
     == members
   prove members_of(joined, group(newcomer), compare, group) == members + [entries.size]
-  prove every a in members { 0 <= a < entries.size and (members + [entries.size]).has(a) }
-  prove every a in members {
-    every b in members {
-      between(entries, a, b, compare) == between(joined, a, b, compare)
-    }
+  if fits_in(entries, newcomer, compare, group) {
+    members_keep_their_order(entries, members, newcomer, compare)
   }
+}
+
+// The map has the members of a rankable newcomer's group, or no key for it if there are none.
+proof fn newcomer_finds_its_group<Entry: Exact, Group: Key>(
+  entries: [Entry],
+  groups: Map<Group, List<Int>>,
+  newcomer: Entry,
+  compare: fn(Entry, Entry) -> Comparison,
+  group: fn(Entry) -> Group,
+) {
+  spec members = members_of(entries, group(newcomer), compare, group)
+
+  require compare(newcomer, newcomer) != :incomparable
+  require every entry in entries {
+    compare(entry, entry) == :incomparable or groups.has(group(entry))
+  }
+
+  claim groups.has(group(newcomer)) or members.size == 0
+  claim are_members(entries, members, compare)
+  claim fits_in(entries, newcomer, compare, group)
+    == have_one_order(entries + [newcomer], members + [entries.size], compare)
+  claim if fits_in(entries, newcomer, compare, group) { have_one_order(entries, members, compare) }
+
+  members_are_listed(entries, group(newcomer), compare, group)
+  newcomer_joins(entries, newcomer, compare, group)
 }
 
 proof fn newcomer_follows<Entry: Exact>(
@@ -171,19 +258,6 @@ proof fn counts_ignore_the_newcomer<Entry: Exact>(
   }
 }
 
-// If these members and a newcomer make a small group, every pair of them agrees with the lineup.
-spec fn Lineup.is_checked_if_small<Entry: Exact>(
-  self,
-  entries: [Entry],
-  members: [Int],
-  compare: fn(Entry, Entry) -> Comparison,
-) -> Bool {
-  is_permutation(@order, members)
-    and if counts_as_small(members.size + 1) {
-      have_one_order(entries, members, compare) and @agrees_up_to(@order.size, entries, compare)
-    }
-}
-
 // The newcomer makes no contradiction with itself, with one member or with two.
 spec fn fits_among<Entry: Exact>(
   entries: [Entry],
@@ -207,30 +281,17 @@ spec fn fits_among<Entry: Exact>(
     }
 }
 
-proof fn placed_newcomer_fits_in<Entry: Exact, Group: Key>(
-  entries: [Entry],
-  lineup: Lineup,
-  newcomer: Entry,
-  compare: fn(Entry, Entry) -> Comparison,
-  group: fn(Entry) -> Group,
-) {
-  spec members = members_of(entries, group(newcomer), compare, group)
-
-  require is_permutation(lineup.order, members), have_one_order(entries, members, compare)
-  require fits_among(entries, lineup.order, newcomer, compare)
-
-  claim fits_in(entries, newcomer, compare, group)
-
-  newcomer_keeps_one_order(entries, members, newcomer, compare)
-  newcomer_joins(entries, newcomer, compare, group)
-}
-
 proof fn newcomer_keeps_one_order<Entry: Exact>(
   entries: [Entry],
   members: [Int],
+  order: [Int],
   newcomer: Entry,
   compare: fn(Entry, Entry) -> Comparison,
 ) {
-  require have_one_order(entries, members, compare), fits_among(entries, members, newcomer, compare)
+  require is_permutation(order, members), have_one_order(entries, members, compare)
+  require fits_among(entries, order, newcomer, compare)
+
   claim have_one_order(entries + [newcomer], members + [entries.size], compare)
+
+  prove fits_among(entries, members, newcomer, compare)
 }

@@ -3,7 +3,19 @@
 part of ranking
 
 spec fn Contest.is_well_formed(self, size: Int) -> Bool {
-  @lineup.is_in_range(size) and @purse.is_well_formed(@lineup.order.size)
+  @joined.lineup.is_in_range(size) and @purse.is_well_formed(@joined.lineup.order.size)
+}
+
+// The purse has this list, which is good, and counts the eligible entries along the lineup.
+spec fn Contest.pays_from<Entry: Exact>(
+  self,
+  list: [Int],
+  entries: [Entry],
+  is_eligible: fn(Entry) -> Bool,
+) -> Bool {
+  is_good_list(list)
+    and @purse.holds(list)
+    and counts_the_eligible(@purse.taken, entries, @joined.lineup.order, is_eligible)
 }
 
 proof fn newcomer_is_told_its_due<Entry: Exact, Group: Key>(
@@ -18,21 +30,21 @@ proof fn newcomer_is_told_its_due<Entry: Exact, Group: Key>(
   is_eligible: fn(Entry) -> Bool,
 ) {
   spec members = members_of(entries, group(newcomer), compare, group)
-  spec order = contest.lineup.order
+  spec order = contest.joined.lineup.order
   spec purse = contest.purse
   spec start = standing.ahead
   spec end = start + standing.tied_earlier
 
-  require compare(newcomer, newcomer) == :tied, contest.is_well_formed(entries.size)
-  require fits_in(entries, newcomer, compare, group),
-    contest.lineup.is_of(entries, members, compare)
+  require compare(newcomer, newcomer) != :incomparable, fits_in(entries, newcomer, compare, group)
+  require contest.is_well_formed(entries.size), contest.pays_from(list, entries, is_eligible)
+  require contest.joined.is_for(group(newcomer), entries, compare, group)
   require divides(entries, order, newcomer, start, end, compare)
-  require purse.holds(list), counts_the_eligible(purse.taken, entries, order, is_eligible)
 
   claim prize_once_added(entries, newcomer, list, odd_units, compare, group, is_eligible)
     == if is_eligible(newcomer) { purse.due_on_joining(start, end, odd_units) } else { 0 }
 
   newcomer_joins(entries, newcomer, compare, group)
+  newcomer_follows(entries, members, contest.joined.lineup, newcomer, compare)
   if is_eligible(newcomer) {
     places_are_counts(
       entries, members, order, purse, newcomer, entries.size, start, end, end, compare, is_eligible,
