@@ -12,16 +12,11 @@
 
 pub module
 
-part parts/comparison, parts/definitions, parts/lineup, parts/pairs, parts/prize_definitions
-part parts/newcomers, parts/purse, parts/standing, parts/tier, parts/wildcards
-part proofs/counting, proofs/fair_prizes, proofs/lineup, proofs/newcomer
-part proofs/newcomer_prizes
-part proofs/pairs
-part proofs/percentile
-part proofs/prizes
-part proofs/purse
-part proofs/tier
-part proofs/wildcards
+part parts/checks, parts/comparison, parts/definitions, parts/lineup, parts/newcomers
+part parts/prize_definitions, parts/purse, parts/standing, parts/tier
+
+part proofs/counting, proofs/fair_prizes, proofs/lineup, proofs/newcomer, proofs/newcomer_prizes
+part proofs/pairs, proofs/percentile, proofs/prizes, proofs/purse, proofs/tier, proofs/wildcards
 
 // Returns each entry's rank.
 pub fn ranks<Entry, Group: Key + Copy>(

@@ -30,19 +30,3 @@ InconsistentComparison is Shown {
 fn is_rankable<Entry>(entry: Entry, compare: fn(Entry, Entry) -> Comparison) -> Bool {
   compare(entry, entry) != :incomparable
 }
-
-fn check_ties_with_itself<Entry>(entry: Entry, index: Size, compare: fn(Entry, Entry) -> Comparison)
-    fails InconsistentComparison {
-  if compare(entry, entry) != :tied { fail InconsistentComparison { first: index, second: index } }
-}
-
-fn check_beats<Entry>(
-  entries: [Entry],
-  first: Size,
-  second: Size,
-  compare: fn(Entry, Entry) -> Comparison,
-) fails InconsistentComparison {
-  if compare(entries[first], entries[second]) != :better {
-    fail InconsistentComparison { first, second }
-  }
-}

@@ -9,49 +9,9 @@ type Lineup {
   bounds: List<Int>,
 }
 
-// Lines up a group, and tries every pair if it's small. `group_size` counts any newcomer too.
-fn checked_lineup<Entry>(
-  entries: [Entry],
-  members: [Int],
-  group_size: Int,
-  compare: fn(Entry, Entry) -> Comparison,
-) -> Lineup fails InconsistentComparison {
-  proved require are_indexes(members, entries.size)
+fn Lineup.tie_count(self) -> Int { @bounds.size - 1 }
 
-  claim if succeeds {
-    is_permutation(result.order, members) and result.is_in_range(entries.size)
-  }
-
-  claim if have_one_order(entries, members, compare) and are_members(entries, members, compare) {
-    succeeds and result.is_of(entries, members, compare)
-  }
-
-  claim if succeeds and are_members(entries, members, compare) {
-    not are_spoiled(entries, members, compare)
-  }
-
-  claim if succeeds and counts_as_small(group_size) {
-    have_one_order(entries, members, compare)
-      and result.agrees_up_to(result.order.size, entries, compare)
-  }
-
-  claim if fails InconsistentComparison { first, second } {
-    members.has(first) and members.has(second)
-  }
-
-  lineup = line_up(entries, members, compare)
-  if is_small_group(group_size) {
-    lineup.check_every_pair(entries, compare)
-    proof one_order_is_not_spoiled(entries, members, compare)
-  } else {
-    lineup.check_first_tie(entries, compare)
-    proof if are_members(entries, members, compare) {
-      tried_lineup_is_not_spoiled(entries, members, lineup, compare)
-    }
-  }
-
-  lineup
-}
+fn Lineup.is_one_tie(self) -> Bool { @tie_count() == 1 }
 
 fn line_up<Entry>(
   entries: [Entry],
@@ -162,7 +122,7 @@ fn Lineup.write_standings(self, edit standings: [Standing?]) {
 
   claim if is_sound { @has_written(standings, @order.size) }
 
-  for tie in 0..@bounds.size - 1 {
+  for tie in 0..@tie_count() {
     start = @bounds[tie]
     end = @bounds[tie + 1]
     for at in start..end {

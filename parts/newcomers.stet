@@ -57,25 +57,28 @@ fn JoinedGroup.place<Entry>(
 
   claim if was_checked and succeeds and counts_as_small(@members.size + 1) { fits }
 
+  check_ties_with_itself(newcomer, index, compare)
   proof if was_checked and fits {
     members_keep_their_order(entries, @members, newcomer, compare)
     newcomer_follows(entries, @members, @lineup, newcomer, compare)
   }
 
   standing = @lineup.standing_of_newcomer(entries, newcomer, index, compare)
-  @check_outsider(entries, newcomer, index, standing, compare)
+  @check_standing(entries, newcomer, index, standing, compare)
 
   proof if was_checked and fits {
     positions_are_counts(entries, @members, @lineup, standing, newcomer, entries.size, compare)
   }
 
   proof if was_checked and counts_as_small(@members.size + 1) {
+    placed_newcomer_fits_among(entries, @lineup, newcomer, standing, compare)
     newcomer_keeps_one_order(entries, @members, @lineup.order, newcomer, compare)
   }
 
   standing
 }
 
+// Finds the newcomer's place by a binary search of the ties' first entries.
 fn Lineup.standing_of_newcomer<Entry>(
   self,
   entries: [Entry],
@@ -83,54 +86,22 @@ fn Lineup.standing_of_newcomer<Entry>(
   index: Size,
   compare: fn(Entry, Entry) -> Comparison,
 ) -> Standing fails InconsistentComparison {
-  spec can_be_placed = @is_sound(entries, compare)
-    and follows_the_order(entries, @order, newcomer, compare)
-    and is_mutual(entries, @order, newcomer, compare)
-    and compare(newcomer, newcomer) == :tied
+  spec can_be_placed =
+    @is_sound(entries, compare) and follows_the_order(entries, @order, newcomer, compare)
 
   proved require @is_in_range(entries.size)
 
+  claim if succeeds { @has_room_for(result) }
   claim if can_be_placed {
     succeeds and @has_place_for(newcomer, result, entries, compare)
   }
 
-  claim if succeeds { result.ahead + result.tied_earlier <= @order.size }
-  claim if succeeds
-      and counts_as_small(@order.size + 1)
-      and @agrees_up_to(@order.size, entries, compare) {
-    fits_among(entries, @order, newcomer, compare)
-  }
-
-  check_ties_with_itself(newcomer, index, compare)
-
-  starts = @bounds[..@bounds.size - 1]
+  starts = @bounds[..@tie_count()]
   tie = starts.partition_point(start => compare(entries[@order[start]], newcomer) == :better)
+  joins_tie = tie < starts.size and @checked_joins_tie(tie, entries, newcomer, index, compare)
   start = @bounds[tie]
-  var end = start
-  if tie < starts.size {
-    match compare(entries[@order[start]], newcomer) {
-      :tied => end = @bounds[tie + 1]
-      :worse => {}
-      :better | :incomparable => fail InconsistentComparison { first: @order[start], second: index }
-    }
-  }
-
+  end = if joins_tie { @bounds[tie + 1] } else { start }
   proof if can_be_placed { newcomer_divides(entries, self, newcomer, tie, end, compare) }
-
-  // The search only saw the first entries of ties. A near miss may do differently against the last,
-  // so the newcomer's place has to agree with both ends of each tie around it.
-  for near in max(tie - 1, 0)..min(tie + 2, starts.size) {
-    for at in [@bounds[near], @bounds[near + 1] - 1] {
-      expected: Comparison = if at < start { :worse } else if at < end { :tied } else { :better }
-      if compare(newcomer, entries[@order[at]]) != expected {
-        fail InconsistentComparison { first: @order[at], second: index }
-      }
-    }
-  }
-
-  if is_small_group(@order.size + 1) {
-    check_place(entries, @order, newcomer, index, start, end, compare)
-  }
 
   Standing {
     ahead: start,

@@ -179,7 +179,7 @@ fn Purse.pay(self, lineup: Lineup, odd_units: OddUnitRule, edit amounts: [Int?])
   claim if is_distinct { @has_paid(lineup, amounts, order.size, odd_units) }
 
   var unpaid = @total
-  for tie in 0..lineup.bounds.size - 1 {
+  for tie in 0..lineup.tie_count() {
     invariant unpaid >= @total - @total_up_to(@taken_before(lineup.bounds[tie]))
 
     start = lineup.bounds[tie]

@@ -30,7 +30,18 @@ spec fn JoinedGroup.is_for<Entry: Exact, Group: Key>(
   @members == members_of(entries, key, compare, group) and @is_checked(entries, compare)
 }
 
-// The standing puts the newcomer at the end of a tie, or between two, and that's where it belongs.
+// The standing puts a newcomer between two ties, or at the end of one.
+spec fn Lineup.has_room_for(self, standing: Standing) -> Bool {
+  tie = standing.distinct_ahead
+  end = standing.ahead + standing.tied_earlier
+  tie < @bounds.size
+    and @bounds[tie] == standing.ahead
+    and (end == standing.ahead or (tie + 1 < @bounds.size and @bounds[tie + 1] == end))
+    and end + standing.behind == @order.size
+    and standing.tied_later == 0
+}
+
+// The standing puts the newcomer where it belongs.
 spec fn Lineup.has_place_for<Entry: Exact>(
   self,
   newcomer: Entry,
@@ -39,11 +50,7 @@ spec fn Lineup.has_place_for<Entry: Exact>(
   compare: fn(Entry, Entry) -> Comparison,
 ) -> Bool {
   end = standing.ahead + standing.tied_earlier
-  divides(entries, @order, newcomer, standing.ahead, end, compare)
-    and standing.distinct_ahead < @bounds.size
-    and @bounds[standing.distinct_ahead] == standing.ahead
-    and end + standing.behind == @order.size
-    and standing.tied_later == 0
+  @has_room_for(standing) and divides(entries, @order, newcomer, standing.ahead, end, compare)
 }
 
 // Entries that equal each other do the same against the newcomer. Whatever is ahead of an entry
@@ -279,6 +286,23 @@ spec fn fits_among<Entry: Exact>(
           }
       }
     }
+}
+
+proof fn placed_newcomer_fits_among<Entry: Exact>(
+  entries: [Entry],
+  lineup: Lineup,
+  newcomer: Entry,
+  standing: Standing,
+  compare: fn(Entry, Entry) -> Comparison,
+) {
+  spec order = lineup.order
+  spec end = standing.ahead + standing.tied_earlier
+
+  require lineup.is_in_range(entries.size), lineup.agrees_up_to(order.size, entries, compare)
+  require lineup.has_room_for(standing), compare(newcomer, newcomer) == :tied
+  require holds_place(entries, order, newcomer, standing.ahead, end, compare)
+
+  claim fits_among(entries, order, newcomer, compare)
 }
 
 proof fn newcomer_keeps_one_order<Entry: Exact>(
