@@ -12,11 +12,12 @@
 
 pub module
 
-part parts/checks, parts/comparison, parts/definitions, parts/lineup, parts/newcomers
-part parts/prize_definitions, parts/purse, parts/standing, parts/tier
+part parts/checks, parts/comparison, parts/definitions, parts/groups, parts/lineup
+part parts/newcomers, parts/prize_definitions, parts/purse, parts/standing, parts/tier
 
-part proofs/counting, proofs/fair_prizes, proofs/lineup, proofs/newcomer, proofs/newcomer_prizes
-part proofs/pairs, proofs/percentile, proofs/prizes, proofs/purse, proofs/tier, proofs/wildcards
+part proofs/counting, proofs/fair_prizes, proofs/groups, proofs/lineup, proofs/newcomer
+part proofs/newcomer_prizes, proofs/pairs, proofs/percentile, proofs/prizes, proofs/purse
+part proofs/tier, proofs/wildcards
 
 // Returns each entry's rank.
 pub fn ranks<Entry, Group: Key + Copy>(
@@ -56,36 +57,13 @@ pub fn standings<Entry, Group: Key + Copy>(
   compare: fn(Entry, Entry) -> Comparison,
   group: fn(Entry) -> Group = one_group,
 ) -> List<Standing?> fails InconsistentComparison {
+  claim if orders_each_group(entries, compare, group) { succeeds }
   claim if succeeds { marks_unrankable(result, entries, compare) }
-  claim if orders_each_group(entries, compare, group) {
-    succeeds
-      and every index in 0..entries.size { stands_right(result, entries, index, compare, group) }
-  }
+  claim if succeeds { are_in_acceptable_groups(entries, compare, group) }
 
-  // A small group is only ranked if it's consistent, and then it's ranked right, even if a large
-  // one hides a contradiction.
-  claim if succeeds {
-    every index in 0..entries.size {
-      if is_in_a_small_group(entries, index, compare, group) {
-        orders_its_group(entries, index, compare, group)
-      }
-    }
-  }
-
-  claim if succeeds {
-    every i in 0..entries.size {
-      every j in 0..entries.size {
-        if orders_its_group(entries, i, compare, group) {
-          are_placed_right(result, entries, i, j, compare, group)
-        }
-      }
-    }
-  }
-
-  claim if succeeds {
-    every entry in entries { not has_a_spoiled_group(entries, entry, compare, group) }
-  }
-
+  // A consistent group is ranked right, even if a large one beside it hides a contradiction.
+  claim if succeeds { all_stand_right(result, entries, compare, group) }
+  claim if succeeds { all_are_placed_right(result, entries, compare, group) }
   claim if fails InconsistentComparison { first, second } {
     are_to_blame(entries, first, second, compare, group)
   }
@@ -93,52 +71,14 @@ pub fn standings<Entry, Group: Key + Copy>(
   groups = members_by_group(entries, compare, group)
   var found = List<Standing?>.filled(entries.size, none)
   for key, members in groups {
-    invariant found.size == entries.size
-    invariant every index, entry in entries {
-      (found[index] is none) == (compare(entry, entry) == :incomparable or _rest.has(group(entry)))
-    }
-
-    invariant every index in 0..entries.size {
-      if orders_its_group(entries, index, compare, group) {
-        stands_right(found, entries, index, compare, group)
-      } else {
-        found[index] is none or not is_in_a_small_group(entries, index, compare, group)
-      }
-    }
-
-    invariant every done, _ in groups {
-      _rest.has(done)
-        or not are_spoiled(entries, members_of(entries, done, compare, group), compare)
-    }
+    invariant answers_all_but(_rest, found, entries, compare, group)
+    invariant all_stand_right(found, entries, compare, group)
 
     proof members_are_listed(entries, key, compare, group)
-    proof if orders_each_group(entries, compare, group) {
-      group_has_one_order(entries, key, compare, group)
-    }
-
-    lineup = checked_lineup(entries, members, members.size, compare)
-    lineup.write_standings(edit found)
-    prove every index in 0..entries.size {
-      lineup.order.has(index) == is_member(entries, index, key, compare, group)
-    }
-
-    proof if have_one_order(entries, members, compare) {
-      written_standings_count(entries, members, lineup, found, compare)
-    }
+    rank_group(entries, members, edit found, compare)
   }
 
-  prove every i in 0..entries.size {
-    every j in 0..entries.size {
-      if orders_its_group(entries, i, compare, group) {
-        are_placed_right(found, entries, i, j, compare, group)
-      }
-    }
-  } by {
-    if orders_its_group(entries, i, compare, group) and are_rivals(entries, i, j, compare, group) {
-      places_respect_the_comparison(found, entries, i, j, compare, group)
-    }
-  }
-
+  proof all_places_respect_the_comparison(found, entries, compare, group)
   found
 }
 
@@ -462,34 +402,3 @@ pub fn one_group<Entry>(_entry: Entry) -> Bool { true }
 
 // The default for `is_eligible`, under which any rankable entry can win a prize.
 pub fn everyone<Entry>(_entry: Entry) -> Bool { true }
-
-// Returns the indexes of each group's rankable entries, in rising order.
-fn members_by_group<Entry, Group: Key + Copy>(
-  entries: [Entry],
-  compare: fn(Entry, Entry) -> Comparison,
-  group: fn(Entry) -> Group,
-) -> Map<Group, List<Int>> {
-  claim every entry in entries {
-    compare(entry, entry) == :incomparable or result.has(group(entry))
-  }
-
-  claim every key, members in result { members == members_of(entries, key, compare, group) }
-  claim every _, members in result { members.size > 0 }
-
-  var groups = Map<Group, List<Int>>()
-  for index, entry in entries {
-    invariant every done in entries[..index] {
-      compare(done, done) == :incomparable or groups.has(group(done))
-    }
-
-    invariant every key, members in groups {
-      members == range_list(0, index).filter(done => is_member(entries, done, key, compare, group))
-    }
-
-    invariant every _, members in groups { members.size > 0 }
-
-    if is_rankable(entry, compare) { groups.get_or_insert(group(entry), []).push(index) }
-  }
-
-  groups
-}

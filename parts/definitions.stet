@@ -197,6 +197,20 @@ pub spec fn stands_right<Entry: Exact, Group: Key>(
   }
 }
 
+// In each consistent group, any standing that has been given is right.
+pub spec fn all_stand_right<Entry: Exact, Group: Key>(
+  standings: [Standing?],
+  entries: [Entry],
+  compare: fn(Entry, Entry) -> Comparison,
+  group: fn(Entry) -> Group,
+) -> Bool {
+  every index in 0..entries.size {
+    if orders_its_group(entries, index, compare, group) {
+      stands_right(standings, entries, index, compare, group)
+    }
+  }
+}
+
 // Both are in the same tie.
 pub spec fn share_a_place(a: Standing, b: Standing) -> Bool {
   a.ahead == b.ahead
@@ -302,6 +316,21 @@ pub spec fn has_a_spoiled_group<Entry: Exact, Group: Key>(
     and are_spoiled(entries, members_of(entries, group(entry), compare, group), compare)
 }
 
+// No entry is in a group that has to be refused: one that's small and inconsistent, or one that a
+// wildcard spoils.
+pub spec fn are_in_acceptable_groups<Entry: Exact, Group: Key>(
+  entries: [Entry],
+  compare: fn(Entry, Entry) -> Comparison,
+  group: fn(Entry) -> Group,
+) -> Bool {
+  every index, entry in entries {
+    not has_a_spoiled_group(entries, entry, compare, group)
+      and if is_in_a_small_group(entries, index, compare, group) {
+        orders_its_group(entries, index, compare, group)
+      }
+  }
+}
+
 // If two entries are rivals, their standings agree with how they compare.
 pub spec fn are_placed_right<Entry: Exact, Group: Key>(
   standings: [Standing?],
@@ -321,6 +350,22 @@ pub spec fn are_placed_right<Entry: Exact, Group: Key>(
         :tied => share_a_place(a, b) and (a.tied_earlier < b.tied_earlier) == (i < j)
         :incomparable => false
       }
+  }
+}
+
+// In each consistent group, every two standings agree with how their entries compare.
+pub spec fn all_are_placed_right<Entry: Exact, Group: Key>(
+  standings: [Standing?],
+  entries: [Entry],
+  compare: fn(Entry, Entry) -> Comparison,
+  group: fn(Entry) -> Group,
+) -> Bool {
+  every i in 0..entries.size {
+    every j in 0..entries.size {
+      if orders_its_group(entries, i, compare, group) {
+        are_placed_right(standings, entries, i, j, compare, group)
+      }
+    }
   }
 }
 

@@ -217,6 +217,30 @@ proof fn places_respect_the_comparison<Entry: Exact, Group: Key>(
   }
 }
 
+proof fn all_places_respect_the_comparison<Entry: Exact, Group: Key>(
+  standings: [Standing?],
+  entries: [Entry],
+  compare: fn(Entry, Entry) -> Comparison,
+  group: fn(Entry) -> Group,
+) {
+  require marks_unrankable(standings, entries, compare)
+  require all_stand_right(standings, entries, compare, group)
+
+  claim all_are_placed_right(standings, entries, compare, group)
+
+  prove every i in 0..entries.size {
+    every j in 0..entries.size {
+      if orders_its_group(entries, i, compare, group) {
+        are_placed_right(standings, entries, i, j, compare, group)
+      }
+    }
+  } by {
+    if orders_its_group(entries, i, compare, group) and are_rivals(entries, i, j, compare, group) {
+      places_respect_the_comparison(standings, entries, i, j, compare, group)
+    }
+  }
+}
+
 // Counts the items that pass a test, if they're the ones at the positions from..to.
 proof fn count_of_span<T: Exact>(items: [T], passes: fn(T) -> Bool, from: Int, to: Int) {
   require 0 <= from <= to <= items.size
