@@ -150,45 +150,15 @@ pub fn prizes<Entry, Group: Key + Copy>(
   is_eligible: fn(Entry) -> Bool = everyone,
 ) -> Payout<Group> fails InconsistentComparison | BadPrizeList {
   claim if succeeds { marks_unrankable(result.amounts, entries, compare) }
+  claim if succeeds { are_in_acceptable_groups(entries, compare, group) }
+  claim if succeeds {
+    are_due(result.amounts, entries, compare, prize_list, odd_units, group, is_eligible)
+  }
 
   // Whatever the comparison, each group's list is accounted for, and none is overspent.
   claim if succeeds {
-    every entry in entries {
-      compare(entry, entry) == :incomparable
-        or any left in result.unpaid { left.key == group(entry) }
-    }
-  }
-
-  claim if succeeds {
-    every left in result.unpaid {
-      list = prize_list(left.key)
-      is_good_list(list)
-        and accounts_for(
-          list.sum(),
-          result.amounts,
-          members_of(entries, left.key, compare, group),
-          left.amount,
-        )
-    }
-  }
-
-  // Each entry of a consistent group gets what the rules give it, and no small group is paid unless
-  // it's consistent.
-  claim if succeeds {
-    every index, entry in entries {
-      if orders_its_group(entries, index, compare, group) {
-        rivals = members_of(entries, group(entry), compare, group)
-        list = prize_list(group(entry))
-        paid_to(result.amounts, index)
-          == prize_due(entries, rivals, index, list, odd_units, compare, is_eligible)
-      } else {
-        not is_in_a_small_group(entries, index, compare, group)
-      }
-    }
-  }
-
-  claim if succeeds {
-    every entry in entries { not has_a_spoiled_group(entries, entry, compare, group) }
+    has_each_group(result.unpaid, entries, compare, group)
+      and accounts_balance(result.amounts, result.unpaid, entries, compare, prize_list, group)
   }
 
   claim if fails InconsistentComparison { first, second } {
@@ -196,98 +166,23 @@ pub fn prizes<Entry, Group: Key + Copy>(
   }
 
   claim if fails BadPrizeList { place } {
-    any entry in entries {
-      compare(entry, entry) != :incomparable and is_first_bad_at(prize_list(group(entry)), place)
-    }
+    have_a_list_bad_at(place, entries, compare, prize_list, group)
   }
 
   groups = members_by_group(entries, compare, group)
   var amounts = List<Int?>.filled(entries.size, none), unpaid = List<Unpaid<Group>>()
   for key, members in groups {
-    invariant amounts.size == entries.size
-    invariant every index, entry in entries {
-      (amounts[index] is none)
-        == (compare(entry, entry) == :incomparable or _rest.has(group(entry)))
-    }
-
-    invariant every done, _ in groups {
-      _rest.has(done) or any left in unpaid { left.key == done }
-    }
-
-    invariant every left in unpaid { not _rest.has(left.key) }
-    invariant every left in unpaid {
-      list = prize_list(left.key)
-      is_good_list(list)
-        and accounts_for(
-          list.sum(),
-          amounts,
-          members_of(entries, left.key, compare, group),
-          left.amount,
-        )
-    }
-
-    invariant every index, entry in entries {
-      amounts[index] is none
-        or if orders_its_group(entries, index, compare, group) {
-          rivals = members_of(entries, group(entry), compare, group)
-          list = prize_list(group(entry))
-          paid_to(amounts, index)
-            == prize_due(entries, rivals, index, list, odd_units, compare, is_eligible)
-        } else {
-          not is_in_a_small_group(entries, index, compare, group)
-        }
-    }
-
-    invariant every done, _ in groups {
-      _rest.has(done)
-        or not are_spoiled(entries, members_of(entries, done, compare, group), compare)
-    }
+    invariant answers_all_but(_rest, amounts, entries, compare, group)
+    invariant has_each_group_but(_rest, unpaid, groups)
+    invariant are_due(amounts, entries, compare, prize_list, odd_units, group, is_eligible)
+    invariant accounts_balance(amounts, unpaid, entries, compare, prize_list, group)
 
     spec before = amounts
     proof members_are_listed(entries, key, compare, group)
-    lineup = checked_lineup(entries, members, members.size, compare)
     prove is_member(entries, members[0], key, compare, group)
-    purse = Purse.new(prize_list(key), entries, lineup, is_eligible)
-    amount = purse.pay(lineup, odd_units, edit amounts)
-    prove every index in 0..entries.size {
-      lineup.order.has(index) == is_member(entries, index, key, compare, group)
-    }
-
-    prove accounts_for(purse.total, amounts, members, amount)
-    prove every left in unpaid {
-      accounts_for(
-        prize_list(left.key).sum(),
-        amounts,
-        members_of(entries, left.key, compare, group),
-        left.amount,
-      )
-    } by {
-      other_account_is_kept(
-        before,
-        amounts,
-        entries,
-        left.key,
-        prize_list(left.key).sum(),
-        left.amount,
-        compare,
-        group,
-      )
-    }
-
-    proof if have_one_order(entries, members, compare) {
-      paid_amounts_are_due(
-        entries,
-        members,
-        lineup,
-        purse,
-        amounts,
-        prize_list(key),
-        odd_units,
-        compare,
-        is_eligible,
-      )
-    }
-
+    amount =
+      pay_group(entries, key, members, edit amounts, compare, prize_list, odd_units, is_eligible)
+    proof other_accounts_are_kept(before, amounts, unpaid, key, entries, compare, prize_list, group)
     unpaid.push(Unpaid { key, amount })
   }
 

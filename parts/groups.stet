@@ -64,3 +64,56 @@ fn rank_group<Entry>(
     written_standings_count(entries, members, lineup, standings, compare)
   }
 }
+
+// Writes the amounts of one group's members, and returns what's left unpaid. The list is only asked
+// for once the group has passed its checks.
+fn pay_group<Entry, Group: Key + Copy>(
+  entries: [Entry],
+  key: Group,
+  members: [Int],
+  edit amounts: [Int?],
+  compare: fn(Entry, Entry) -> Comparison,
+  prize_list: fn(Group) -> List<Int>,
+  odd_units: OddUnitRule,
+  is_eligible: fn(Entry) -> Bool,
+) -> Int fails InconsistentComparison | BadPrizeList {
+  spec are_listed = are_members(entries, members, compare)
+  spec list = prize_list(key)
+
+  proved require amounts.size == entries.size and are_indexes(members, entries.size)
+
+  claim amounts.size == entries.size
+  claim if are_listed and succeeds {
+    fills_in(members, old amounts, amounts)
+      and are_acceptable(entries, members, compare)
+      and is_good_list(list)
+      and accounts_for(list.sum(), amounts, members, result)
+  }
+
+  claim if are_listed and succeeds and have_one_order(entries, members, compare) {
+    every index in members {
+      paid_to(amounts, index)
+        == prize_due(entries, members, index, list, odd_units, compare, is_eligible)
+    }
+  }
+
+  claim if fails InconsistentComparison { first, second } {
+    members.has(first)
+      and members.has(second)
+      and not (are_listed and have_one_order(entries, members, compare))
+  }
+
+  claim if fails BadPrizeList { place } { is_first_bad_at(list, place) }
+
+  lineup = checked_lineup(entries, members, members.size, compare)
+  purse = Purse.new(prize_list(key), entries, lineup, is_eligible)
+  unpaid = purse.pay(lineup, odd_units, edit amounts)
+  proof permutation_has_same_items(lineup.order, members)
+  proof if are_listed and have_one_order(entries, members, compare) {
+    paid_amounts_are_due(
+      entries, members, lineup, purse, amounts, list, odd_units, compare, is_eligible,
+    )
+  }
+
+  unpaid
+}

@@ -55,6 +55,34 @@ pub spec fn accounts_for(total: Int, amounts: [Int?], members: [Int], unpaid: In
     and every index in members { paid_to(amounts, index) >= 0 }
 }
 
+// The group of each rankable entry has an unpaid amount.
+pub spec fn has_each_group<Entry: Exact, Group: Key>(
+  unpaid: [Unpaid<Group>],
+  entries: [Entry],
+  compare: fn(Entry, Entry) -> Comparison,
+  group: fn(Entry) -> Group,
+) -> Bool {
+  every entry in entries {
+    compare(entry, entry) == :incomparable or any left in unpaid { left.key == group(entry) }
+  }
+}
+
+// Each group that has an unpaid amount has a good list, all of which is accounted for.
+pub spec fn accounts_balance<Entry: Exact, Group: Key>(
+  amounts: [Int?],
+  unpaid: [Unpaid<Group>],
+  entries: [Entry],
+  compare: fn(Entry, Entry) -> Comparison,
+  prize_list: fn(Group) -> List<Int>,
+  group: fn(Entry) -> Group,
+) -> Bool {
+  every left in unpaid {
+    list = prize_list(left.key)
+    members = members_of(entries, left.key, compare, group)
+    is_good_list(list) and accounts_for(list.sum(), amounts, members, left.amount)
+  }
+}
+
 // What one of a tie of `size` gets from its pool, if `earlier` of the tie were passed before it.
 // `last_prize` is that of the last place which the tie covers.
 pub spec fn share_of(
@@ -124,6 +152,26 @@ pub spec fn prize_due<Entry: Exact>(
   size = count_that_are(:tied, entries, contenders, entries[index], compare)
   earlier = count_tied_before(index, entries, contenders, entries[index], compare)
   share_of_places(list, ahead, size, earlier, odd_units)
+}
+
+// In each consistent group, any amount that has been given is what the rules give its entry.
+pub spec fn are_due<Entry: Exact, Group: Key>(
+  amounts: [Int?],
+  entries: [Entry],
+  compare: fn(Entry, Entry) -> Comparison,
+  prize_list: fn(Group) -> List<Int>,
+  odd_units: OddUnitRule,
+  group: fn(Entry) -> Group,
+  is_eligible: fn(Entry) -> Bool,
+) -> Bool {
+  amounts.size == entries.size and every index, entry in entries {
+    if amounts[index] is not none and orders_its_group(entries, index, compare, group) {
+      rivals = members_of(entries, group(entry), compare, group)
+      list = prize_list(group(entry))
+      paid_to(amounts, index)
+        == prize_due(entries, rivals, index, list, odd_units, compare, is_eligible)
+    }
+  }
 }
 
 // What the rules give a rankable newcomer, once it's the last of the entries.

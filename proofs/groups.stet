@@ -40,3 +40,64 @@ spec fn answers_all_but<Answer: Exact, Entry: Exact, Group: Key>(
     }
   }
 }
+
+// Each group has an unpaid amount exactly if it isn't one of the rest.
+spec fn has_each_group_but<Group: Key>(
+  rest: SpecMap<Group, List<Int>>,
+  unpaid: [Unpaid<Group>],
+  groups: Map<Group, List<Int>>,
+) -> Bool {
+  (every left in unpaid { not rest.has(left.key) }) and every key, _ in groups {
+    rest.has(key) or any left in unpaid { left.key == key }
+  }
+}
+
+// Paying the group with this key leaves the others' accounts as they were.
+proof fn other_accounts_are_kept<Entry: Exact, Group: Key>(
+  before: [Int?],
+  after: [Int?],
+  unpaid: [Unpaid<Group>],
+  key: Group,
+  entries: [Entry],
+  compare: fn(Entry, Entry) -> Comparison,
+  prize_list: fn(Group) -> List<Int>,
+  group: fn(Entry) -> Group,
+) {
+  require accounts_balance(before, unpaid, entries, compare, prize_list, group)
+  require fills_in(members_of(entries, key, compare, group), before, after)
+  require every left in unpaid { left.key != key }
+
+  claim accounts_balance(after, unpaid, entries, compare, prize_list, group)
+
+  members_are_listed(entries, key, compare, group)
+  prove every left in unpaid {
+    members = members_of(entries, left.key, compare, group)
+    accounts_for(prize_list(left.key).sum(), after, members, left.amount)
+  } by {
+    total = prize_list(left.key).sum()
+    other_account_is_kept(before, after, entries, left.key, total, left.amount, compare, group)
+  }
+}
+
+// Paying one group leaves another's account as it was.
+proof fn other_account_is_kept<Entry: Exact, Group: Key>(
+  before: [Int?],
+  after: [Int?],
+  entries: [Entry],
+  key: Group,
+  total: Int,
+  unpaid: Int,
+  compare: fn(Entry, Entry) -> Comparison,
+  group: fn(Entry) -> Group,
+) {
+  spec members = members_of(entries, key, compare, group)
+
+  require accounts_for(total, before, members, unpaid)
+  require every index in 0..entries.size {
+    if is_member(entries, index, key, compare, group) {
+      paid_to(after, index) == paid_to(before, index)
+    }
+  }
+
+  claim accounts_for(total, after, members, unpaid)
+}

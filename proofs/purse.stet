@@ -149,26 +149,3 @@ proof fn tie_spends_only_its_pool(
     prove purse.prize_at(last) <= purse.pool_of(start, end) / count
   }
 }
-
-// Paying one group leaves another's account as it was.
-proof fn other_account_is_kept<Entry: Exact, Group: Key>(
-  before: [Int?],
-  after: [Int?],
-  entries: [Entry],
-  key: Group,
-  total: Int,
-  unpaid: Int,
-  compare: fn(Entry, Entry) -> Comparison,
-  group: fn(Entry) -> Group,
-) {
-  spec members = members_of(entries, key, compare, group)
-
-  require accounts_for(total, before, members, unpaid)
-  require every index in 0..entries.size {
-    if is_member(entries, index, key, compare, group) {
-      paid_to(after, index) == paid_to(before, index)
-    }
-  }
-
-  claim accounts_for(total, after, members, unpaid)
-}
