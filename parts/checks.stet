@@ -127,7 +127,8 @@ fn Lineup.checked_joins_tie<Entry>(
   index: Size,
   compare: fn(Entry, Entry) -> Comparison,
 ) -> Bool fails InconsistentComparison {
-  proved require @is_in_range(entries.size) and 0 <= tie < @tie_count()
+  // If this called `tie_count`, a caller under `must not panic` couldn't be released.
+  proved require @is_in_range(entries.size) and 0 <= tie < @bounds.size - 1
 
   member = @order[@bounds[tie]]
   match compare(entries[member], newcomer) {
