@@ -216,8 +216,7 @@ fn JoinedGroup.check_outsider<Entry>(
   claim @members == old @members and identical(@lineup, old @lineup)
   claim if @lineup.has_place_for(newcomer, standing, entries, compare) { succeeds }
 
-  is_outsider = @lineup.is_one_tie() and standing.tied_earlier == 0
-  if not is_outsider or @has_tried_outsider { return }
+  if standing.tied_earlier > 0 or not @lineup.is_one_tie() or @has_tried_outsider { return }
 
   @has_tried_outsider = true
   expected: Comparison = if standing.ahead == 0 { :worse } else { :better }
