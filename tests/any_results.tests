@@ -3,7 +3,7 @@
 
 import random
 import ranking { BadPrizeList, Comparison, InconsistentComparison, lower_wins }
-import ./model
+import ./helpers/model
 
 // The entries are the numbers from 0, so each is its own index.
 data Season { results: List<List<Comparison>>, groups: List<Int> }
@@ -86,7 +86,7 @@ fn Season.expect_an_exact_check(self) {
   expect not @each_group().any(rivals => @is_muddled(rivals))
 }
 
-fn refusal_of<Answer>(
+fn refusal_from<Answer>(
   call: fn() -> Answer fails InconsistentComparison | BadPrizeList,
 ) -> InconsistentComparison? {
   _ = call() catch failure {
@@ -104,7 +104,7 @@ fn is_odd(entry: Int) -> Bool { entry % 2 == 1 }
 // Half of the entries are ineligible, which mustn't change a refusal or its indexes.
 fn Season.expect_prizes_refused_as_ranks_are(self) {
   entries = @entries()
-  expect refusal_of(
+  expect refusal_from(
     () => ranking.prizes(
       entries,
       (a, b) => @compare(a, b),
@@ -113,13 +113,13 @@ fn Season.expect_prizes_refused_as_ranks_are(self) {
       it => @groups[it],
       is_odd,
     )
-  ) == refusal_of(() => ranking.standings(entries, (a, b) => @compare(a, b), it => @groups[it]))
+  ) == refusal_from(() => ranking.standings(entries, (a, b) => @compare(a, b), it => @groups[it]))
 }
 
 fn Season.expect_newcomer_prizes_refused_as_ranks_are(self, count: Size) {
   var entries = @entries()
   newcomers = entries.split_off(entries.size - count)
-  expect refusal_of(
+  expect refusal_from(
     () => ranking.newcomer_prizes(
       entries,
       newcomers,
@@ -130,7 +130,7 @@ fn Season.expect_newcomer_prizes_refused_as_ranks_are(self, count: Size) {
       is_odd,
     )
   )
-    == refusal_of(
+    == refusal_from(
       () => ranking.newcomer_standings(
         entries,
         newcomers,

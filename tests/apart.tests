@@ -1,7 +1,7 @@
 // Groups have nothing to do with each other, and unrankable entries nothing to do with any group.
 
 import ranking { Comparison, InconsistentComparison, higher_wins, lower_wins }
-import ./model { Runner }
+import ./helpers/model { Runner }
 
 type Mark = seconds(Int) | centimeters(Int) | absent
 

@@ -1,5 +1,5 @@
 import ranking { Coin }
-import ./golf { Golfer, amateur, lower, pro, pros, share_out }
+import ./helpers/golf { Golfer, amateur, lower, pro, pros, share_out }
 
 fn would_get(golfers: [Golfer], newcomers: [Golfer], list: [Int], coin: Coin) -> List<Int?> {
   ranking.newcomer_prizes(

@@ -2,7 +2,8 @@
 // any size by `check_consistent`.
 
 import ranking { Comparison, InconsistentComparison, higher_wins, lower_wins }
-import ./golf
+import ./helpers/comparisons { counted, expect_inconsistent, far_apart, within_one }
+import ./helpers/golf
 
 table Team | points: Int {
   a        | 6
@@ -20,14 +21,6 @@ fn league(first: Team, second: Team) -> Comparison {
   by_results(first, second, [(:a, :b), (:b, :c), (:c, :a)])
 }
 
-fn near(first: Int?, second: Int?) -> Comparison {
-  (some(a), some(b)) = (first, second) else return :incomparable
-  if (a - b).abs() <= 1 { :tied } else { lower_wins(a, b) }
-}
-
-// Returns 10, 20, 30 and so on.
-fn far_apart(count: Size) -> List<Int?> { List.filled_by(count, i => some(10 * (i + 1))) }
-
 // The test that calls this runs once for each order.
 fn each_order<Entry: Copy + Owned>(entries: [Entry]) -> List<Entry> {
   var order = List<Entry>()
@@ -35,16 +28,8 @@ fn each_order<Entry: Copy + Owned>(entries: [Entry]) -> List<Entry> {
   order
 }
 
-fn expect_refused<Entry>(entries: [Entry], compare: fn(Entry, Entry) -> Comparison) {
-  expect ranking.ranks(entries, compare, :competition) fails InconsistentComparison { .. }
-  expect ranking.percentiles(entries, compare) fails InconsistentComparison { .. }
-  expect ranking.tiers(entries, compare, 2, :promote) fails InconsistentComparison { .. }
-  expect ranking.standings(entries, compare) fails InconsistentComparison { .. }
-  expect ranking.check_consistent(entries, compare) fails InconsistentComparison { .. }
-}
-
 test "a circle of wins is refused, in whatever order it's passed" {
-  expect_refused(each_order(Team.all), league)
+  expect_inconsistent(each_order(Team.all), league)
 }
 
 fn league_that_a_wins(first: Team, second: Team) -> Comparison {
@@ -63,22 +48,22 @@ test "a circle that runs through two groups is no contradiction" {
 
 test "a chain of near misses is refused" {
   scores: List<Int?> = each([2, 1, 3], [0, 1, 2, 0], [1, 2, 1, 0])
-  expect_refused(scores, near)
+  expect_inconsistent(scores, within_one)
 }
 
 test "near misses that make no chain are ranked" {
   scores: List<Int?> = [1, 2, 5, 6]
-  expect ranking.ranks(scores, near, :competition) == [1, 1, 3, 3]
+  expect ranking.ranks(scores, within_one, :competition) == [1, 1, 3, 3]
 }
 
 test "the best and the worst have to be comparable" {
-  expect_refused(each_order([0, 1, 2]), (a, b) => {
+  expect_inconsistent(each_order([0, 1, 2]), (a, b) => {
     if (a - b).abs() == 2 { :incomparable } else { lower_wins(a, b) }
   })
 }
 
 test "a win that's a tie the other way round is refused" {
-  expect_refused(each_order([0, 1]), (a, b) => if a < b { :better } else { :tied })
+  expect_inconsistent(each_order([0, 1]), (a, b) => if a < b { :better } else { :tied })
 }
 
 test "a newcomer that would close a circle is refused" {
@@ -109,22 +94,23 @@ fn hidden_chain(count: Size) -> List<Int?> {
 }
 
 test "every pair is tried among 64 rankable entries, and not among 65" {
-  expect_refused(hidden_chain(64), near)
-  expect ranking.ranks(hidden_chain(65), near, :competition) == List.filled_by(70, i => if i < 65 {
-    some(ranking.Rank(if i < 3 { 1 } else { i + 1 }))
-  } else {
-    none
-  })
+  expect_inconsistent(hidden_chain(64), within_one)
+  expect ranking.ranks(hidden_chain(65), within_one, :competition)
+    == List.filled_by(70, i => if i < 65 {
+      some(ranking.Rank(if i < 3 { 1 } else { i + 1 }))
+    } else {
+      none
+    })
 }
 
 test "a newcomer counts towards the 64, and the other newcomers don't" {
   expect ranking.newcomer_ranks(
     hidden_chain(63),
     [5, 7],
-    near,
+    within_one,
     :competition,
   ) fails InconsistentComparison { first: 1, second: 2 }
-  expect ranking.newcomer_ranks(hidden_chain(64), [5, 7], near, :competition) == [4, 4]
+  expect ranking.newcomer_ranks(hidden_chain(64), [5, 7], within_one, :competition) == [4, 4]
 }
 
 // The lower wins, except that 99 beats 0.
@@ -147,7 +133,7 @@ test "other groups don't count towards the 64" {
   scores = far_apart(1000) + [2, 1, 3]
   expect ranking.ranks(
     scores,
-    near,
+    within_one,
     :competition,
     score => score is some(1..=3),
   ) fails InconsistentComparison { first: 1001, second: 1002 }
@@ -155,31 +141,26 @@ test "other groups don't count towards the 64" {
 
 test "`check_consistent` finds what the quick checks miss" {
   refusal = InconsistentComparison { first: 1, second: 2 }
-  expect ranking.check_consistent(hidden_chain(65), near) fails refusal
+  expect ranking.check_consistent(hidden_chain(65), within_one) fails refusal
 }
 
 test "`check_consistent` passes if there's nothing to rank" {
   scores: List<Int?> = each([], [none, none])
-  expect ranking.check_consistent(scores, near) succeeds
-}
-
-fn counted(a: Int, b: Int, edit asked: Int) -> Comparison {
-  asked += 1
-  lower_wins(a, b)
+  expect ranking.check_consistent(scores, within_one) succeeds
 }
 
 test "apart from sorting, `check_consistent` asks about each pair once each way round" {
   distinct = each(1, 20, 400)
   scores = List.filled_by(400, i => i * 7919 % distinct)
   var asked = 0
-  ranking.check_consistent(scores, (a, b) => counted(a, b, edit asked))
+  ranking.check_consistent(scores, (a, b) => counted(lower_wins(a, b), edit asked))
   expect 400 * 400 <= asked <= 400 * 400 + 400 * 20
 }
 
 test "a small group's own pairs are tried once, however many newcomers join it" {
   scores = List.filled_by(63, i => i)
   var asked = 0
-  _ = ranking.newcomer_standings(scores, scores, (a, b) => counted(a, b, edit asked))
+  _ = ranking.newcomer_standings(scores, scores, (a, b) => counted(lower_wins(a, b), edit asked))
   expect asked <= 4 * 63 * 63
 }
 
@@ -207,7 +188,7 @@ test "a circle of wins gets no prizes, even if one of its teams is ineligible" {
 fn prize_among_near_misses(size: Size) -> Int? {
   scores: List<Int?> = [2, 1, 3, none]
   entries = scores + far_apart(size - 3)
-  ranking.prizes(entries, near, _ => [100, 50], :equal, is_eligible: it => it == 2).amounts[0]
+  ranking.prizes(entries, within_one, _ => [100, 50], :equal, is_eligible: it => it == 2).amounts[0]
 }
 
 test "ineligible entries count towards the 64" {
@@ -218,7 +199,14 @@ test "ineligible entries count towards the 64" {
 fn prize_of_guest_among_near_misses(size_with_guest: Size) -> Int? {
   scores: List<Int?> = [2, 1, 3, none]
   entries = scores + far_apart(size_with_guest - 4)
-  ranking.newcomer_prizes(entries, [9999], near, _ => [100], :equal, is_eligible: it => it == 2)[0]
+  ranking.newcomer_prizes(
+    entries,
+    [9999],
+    within_one,
+    _ => [100],
+    :equal,
+    is_eligible: it => it == 2,
+  )[0]
 }
 
 test "an ineligible newcomer counts towards the 64" {

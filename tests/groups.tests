@@ -1,5 +1,5 @@
 import ranking { Convention, Rank, Standing, lower_wins }
-import ./model { Runner }
+import ./helpers/model { Runner }
 
 fn by_heat(runners: [Runner]) -> List<Standing?> {
   ranking.standings(runners, (a, b) => lower_wins(a.seconds, b.seconds), group: it => it.heat)

@@ -1,38 +1,33 @@
-// "Within one is a tie" is the likeliest inconsistent comparison: 1 ties with 2, and 2 with 3, but
-// 1 beats 3.
+// Near misses are scores that are within one of each other. Three in a row make a chain, for which
+// `within_one` is inconsistent.
 
-import ranking { BadPrizeList, Comparison, InconsistentComparison, lower_wins }
-
-fn within_one(a: Int, b: Int) -> Comparison {
-  if (a - b).abs() <= 1 { :tied } else { lower_wins(a, b) }
-}
-
-// Scores that are worse than all those below and near no other, to make a group large.
-const stragglers: List<Int> = List.filled_by(65, i => 10 * (i + 1))
+import ranking { BadPrizeList, InconsistentComparison }
+import ./helpers/comparisons { far_apart, within_one }
 
 test "a chain of near misses is refused if it's passed in order" {
-  scores: List<Int> = each([1, 2, 3], [3, 2, 1])
+  scores: List<Int?> = each([1, 2, 3], [3, 2, 1])
   expect ranking.standings(
-    each(scores, scores + stragglers),
+    each(scores, scores + far_apart(65)),
     within_one,
   ) fails InconsistentComparison { first: 1, second: 2 }
 }
 
 // Finding the one pair that doesn't tie could take a comparison of every pair.
 test "in a large group, near misses pass as one tie if they all tie with the first of them" {
-  expect ranking.ranks([2, 1, 3] + stragglers, within_one, :competition)[..3] == [1, 1, 1]
+  scores: List<Int?> = [2, 1, 3]
+  expect ranking.ranks(scores + far_apart(65), within_one, :competition)[..3] == [1, 1, 1]
 }
 
 test "near misses that would part two equal scores are refused" {
-  scores: List<Int> = [1, 2, 1, 3, 2]
+  scores: List<Int?> = [1, 2, 1, 3, 2]
   expect ranking.standings(
-    each(scores, scores + stragglers),
+    each(scores, scores + far_apart(65)),
     within_one,
   ) fails InconsistentComparison { first: 0, second: 4 }
 }
 
-fn expect_fair_or_refused(scores: [Int], others: [Int]) {
-  ranks = ranking.ranks(scores + others, within_one, :competition) catch _ {
+fn expect_fair_or_refused(scores: [Int], others: [Int?]) {
+  ranks = ranking.ranks(scores.map(it => some(it)) + others, within_one, :competition) catch _ {
     expect has_a_chain(scores)
     return
   }
@@ -61,23 +56,23 @@ test "near misses that aren't refused never part equal scores or put a better on
 }
 
 test "near misses in a large group are refused, or keep equal scores together and better ones ahead" {
-  for scores in every_list(each(1..=5)) { expect_fair_or_refused(scores, stragglers) }
+  for scores in every_list(each(1..=5)) { expect_fair_or_refused(scores, far_apart(65)) }
 }
 
 test "a newcomer that would make a chain of near misses is refused" {
   (scores, newcomer) = each(([1, 2], 0), ([1, 2], 3), ([1, 3], 2), ([2, 1], 0))
   expect ranking.newcomer_ranks(
-    scores,
-    [newcomer],
+    scores.map(it => some(it)),
+    [some(newcomer)],
     within_one,
     :ordinal,
   ) fails InconsistentComparison { first: 1, second: 2 }
 }
 
-fn expect_real_standing_or_refused(scores: [Int], others: [Int], newcomer: Int) {
+fn expect_real_standing_or_refused(scores: [Int], others: [Int?], newcomer: Int) {
   joined = scores + [newcomer]
-  entries = scores + others
-  told = ranking.newcomer_standings(entries, [newcomer], within_one) catch _ {
+  entries = scores.map(it => some(it)) + others
+  told = ranking.newcomer_standings(entries, [some(newcomer)], within_one) catch _ {
     expect has_a_chain(joined)
     return
   }
@@ -91,7 +86,7 @@ fn expect_real_standing_or_refused(scores: [Int], others: [Int], newcomer: Int) 
   // newcomer.
   if entries.size >= 64 and has_a_chain(joined) { return }
 
-  real = ranking.standings(entries + [newcomer], within_one) catch _ { return }
+  real = ranking.standings(entries + [some(newcomer)], within_one) catch _ { return }
   expect told[0] == real[entries.size]
 }
 
@@ -104,13 +99,19 @@ test "among near misses, a newcomer is never told one standing and then given an
 test "in a large group, a newcomer that makes a chain of distinct scores is refused" {
   for scores in every_list(each(0..=4)) {
     for newcomer in 0..5 {
-      expect_real_standing_or_refused(scores, stragglers, newcomer)
+      expect_real_standing_or_refused(scores, far_apart(65), newcomer)
     }
   }
 }
 
-fn pay_hundreds_from_a_bad_list(scores: [Int]) -> List<Int?> {
-  ranking.prizes(scores, within_one, _ => [5, 9], :equal, score => score / 100).amounts
+fn pay_hundreds_from_a_bad_list(scores: [Int?]) -> List<Int?> {
+  ranking.prizes(
+    scores,
+    within_one,
+    _ => [5, 9],
+    :equal,
+    score => score.map(it => it / 100),
+  ).amounts
 }
 
 test "groups are paid in order, and each one's comparison is checked before its list" {
@@ -121,7 +122,7 @@ test "groups are paid in order, and each one's comparison is checked before its 
   expect pay_hundreds_from_a_bad_list([101, 1, 2, 3]) fails BadPrizeList { place: 2 }
 }
 
-fn prize_for_a_three(scores: [Int], list: [Int]) -> Int? {
+fn prize_for_a_three(scores: [Int?], list: [Int]) -> Int? {
   ranking.newcomer_prizes(scores, [3], within_one, _ => list, :equal)[0]
 }
 

@@ -1,5 +1,5 @@
 import ranking { BadPrizeList }
-import ./golf { Golfer, amateur, class_prizes, club, lower, pro, pros, unit_rules }
+import ./helpers/golf { Golfer, amateur, class_prizes, club, lower, pro, pros, unit_rules }
 
 // The test that calls this runs once for each rule that pays out single units.
 fn would_get(golfers: [Golfer], newcomers: [Golfer], lists: fn(Text) -> List<Int>) -> List<Int?> {

@@ -1,5 +1,5 @@
 import ranking { Comparison, Convention, InconsistentComparison, Rank, Standing, lower_wins }
-import ./model { Runner }
+import ./helpers/model { Runner }
 
 fn would_rank(times: [Int?], newcomers: [Int?], convention: Convention) -> List<Rank?> {
   ranking.newcomer_ranks(times, newcomers, (a, b) => lower_wins(a, b), convention)

@@ -1,5 +1,5 @@
 import ranking { PercentileRule, Standing, higher_wins, lower_wins }
-import ./model { Runner }
+import ./helpers/model { Runner }
 
 fn percentiles(marks: [Int?], rule: PercentileRule) -> List<F64?> {
   ranking.percentiles(marks, (a, b) => higher_wins(a, b), rule)

@@ -3,7 +3,7 @@
 
 import random
 import ranking { Comparison, OddUnitRule, Unpaid, lower_wins }
-import ./model { Heat, Seconds }
+import ./helpers/model { Heat, Seconds }
 
 data Racer { heat: Heat, seconds: Seconds?, is_guest: Bool }
 

@@ -1,5 +1,5 @@
 import ranking { BadPrizeList, Unpaid, lower_wins }
-import ./golf {
+import ./helpers/golf {
   Golfer, amateur, class_prizes, club, lower, pro, pros, rules, share_out, unit_rules,
 }
 

@@ -14,7 +14,7 @@ fn Slip.compare(self, a: Int, b: Int) -> Comparison {
 }
 
 // A number that isn't among the entries is the newcomer.
-fn refusal_of(first: Int, second: Int) -> InconsistentComparison {
+fn refusal_naming(first: Int, second: Int) -> InconsistentComparison {
   InconsistentComparison {
     first: entries.find(first) else entries.size,
     second: entries.find(second) else entries.size,
@@ -27,7 +27,7 @@ fn expect_newcomer_refused(newcomer: Int, slip: Slip, refusal: InconsistentCompa
 
 // The group is refused when it's ranked, and when a newcomer joins it far from the slip.
 fn expect_group_refused(slip: Slip) {
-  refusal = refusal_of(slip.first, slip.second)
+  refusal = refusal_naming(slip.first, slip.second)
   expect ranking.standings(entries, (a, b) => slip.compare(a, b)) fails refusal
   expect_newcomer_refused(999, slip, refusal)
 }
@@ -57,17 +57,21 @@ test "in a large group, each entry of the first tie has to beat the last entry" 
 
 test "in a large group, a newcomer has to tie with itself" {
   slip = Slip { first: 205, second: 205, answer: each(:better, :worse) }
-  expect_newcomer_refused(205, slip, refusal_of(205, 205))
+  expect_newcomer_refused(205, slip, refusal_naming(205, 205))
 }
 
 test "in a large group, the entry at a newcomer's place has to be comparable with it" {
   (entry, newcomer) = each((200, 205), (220, 210))
   slip = Slip { first: entry, second: newcomer, answer: :incomparable }
-  expect_newcomer_refused(newcomer, slip, refusal_of(entry, newcomer))
+  expect_newcomer_refused(newcomer, slip, refusal_naming(entry, newcomer))
 }
 
 test "in a large group, a newcomer has to agree with both ends of each tie around it" {
   entry = each(180, 182, 200, 202, 220, 222)
   answer = each(Comparison.all.filter(wrong => wrong != lower_wins(20, entry / 10)))
-  expect_newcomer_refused(205, Slip { first: 205, second: entry, answer }, refusal_of(entry, 205))
+  expect_newcomer_refused(
+    205,
+    Slip { first: 205, second: entry, answer },
+    refusal_naming(entry, 205),
+  )
 }

@@ -1,5 +1,5 @@
 import ranking { TierCount, TieRule, lower_wins }
-import ./model { Runner }
+import ./helpers/model { Runner }
 
 fn tiers(times: [Int?], count: TierCount, ties: TieRule) -> List<Int?> {
   ranking.tiers(times, (a, b) => lower_wins(a, b), count, ties)

@@ -2,6 +2,7 @@
 
 import random
 import ranking { Comparison, InconsistentComparison, Rank, lower_wins }
+import ./helpers/comparisons { counted, expect_refused }
 
 const nan: F64 = 0.0 / 0.0
 
@@ -17,14 +18,6 @@ fn up_to(last: Size) -> List<F64> { List.filled_by(last, i => F64(i + 1)) }
 fn with_time_at(at: Size, time: F64, take times: List<F64>) -> List<F64> {
   times.insert(at, time)
   times
-}
-
-fn expect_refused(times: [F64]) {
-  expect ranking.ranks(times, by_hand, :competition) fails InconsistentComparison { .. }
-  expect ranking.percentiles(times, by_hand) fails InconsistentComparison { .. }
-  expect ranking.tiers(times, by_hand, 4, :promote) fails InconsistentComparison { .. }
-  expect ranking.standings(times, by_hand) fails InconsistentComparison { .. }
-  expect ranking.prizes(times, by_hand, _ => purse, :equal) fails InconsistentComparison { .. }
 }
 
 fn expect_newcomers_refused(times: [F64], newcomers: [F64]) {
@@ -43,16 +36,16 @@ fn expect_newcomers_refused(times: [F64], newcomers: [F64]) {
 
 test "a NaN among different times is refused, wherever it comes" {
   times = each(up_to(64), with_time_at(0, 1.0, up_to(64)))
-  for at in 0..=times.size { expect_refused(with_time_at(at, nan, times)) }
+  for at in 0..=times.size { expect_refused(with_time_at(at, nan, times), by_hand) }
 }
 
 test "a NaN ahead of a thousand falling times is refused" {
-  expect_refused(with_time_at(0, nan, up_to(1000).reversed()))
+  expect_refused(with_time_at(0, nan, up_to(1000).reversed()), by_hand)
 }
 
 test "a NaN ahead of times that are all equal but one is refused, wherever that one comes" {
   for at in 0..=999 {
-    expect_refused(with_time_at(0, nan, with_time_at(at, 6.0, List.filled(999, 5.0))))
+    expect_refused(with_time_at(0, nan, with_time_at(at, 6.0, List.filled(999, 5.0))), by_hand)
   }
 }
 
@@ -115,7 +108,7 @@ test "at any size, a field with a NaN is refused just if its other times differ,
     entries = times[..size - 1]
     newcomer = times[size - 1]
     if times.any(a => times.any(b => a < b)) {
-      expect_refused(times)
+      expect_refused(times, by_hand)
       expect_newcomers_refused(times, [F64(rng.below(10))])
       expect_newcomers_refused(entries, [newcomer])
       expect_newcomers_refused(entries, [entries[0], newcomer])
@@ -159,17 +152,12 @@ test "a NaN among equal times is paid around until a newcomer differs, even an i
     and it == refusal
 }
 
-fn counted(a: F64, b: F64, edit asked: Int) -> Comparison {
-  asked += 1
-  by_hand(a, b)
-}
-
 test "a group of equal times is searched once, however many newcomers join it" {
   var asked = 0
   _ = ranking.newcomer_standings(
     List.filled(1000, 5.0),
     up_to(1000),
-    (a, b) => counted(a, b, edit asked),
+    (a, b) => counted(by_hand(a, b), edit asked),
   )
   expect asked <= 20 * 1000
 }
