@@ -1,7 +1,8 @@
 // Groups have nothing to do with each other, and unrankable entries nothing to do with any group.
 
 import ranking { Comparison, InconsistentComparison, higher_wins, lower_wins }
-import ./helpers/model { Runner }
+import ./helpers/model
+import ./helpers/runners { Runner, crowd, faster }
 
 type Mark = seconds(Int) | centimeters(Int) | absent
 
@@ -53,16 +54,11 @@ fn heat_of_finisher(runner: Runner) -> Int {
   runner.heat
 }
 
-fn faster_in_heat(a: Runner, b: Runner) -> Comparison {
-  if a.heat != b.heat { panic("entries of two groups were compared") }
-  lower_wins(a.seconds, b.seconds)
-}
-
 fn expect_groups_kept_apart(runners: [Runner], newcomers: [Runner]) {
-  expect ranking.check_consistent(runners, faster_in_heat, heat_of_finisher) succeeds
-  expect ranking.standings(runners, faster_in_heat, heat_of_finisher)
+  expect ranking.check_consistent(runners, faster, heat_of_finisher) succeeds
+  expect ranking.standings(runners, faster, heat_of_finisher)
     == List.filled_by(runners.size, i => model.standing_of(runners, i))
-  expect ranking.newcomer_standings(runners, newcomers, faster_in_heat, heat_of_finisher)
+  expect ranking.newcomer_standings(runners, newcomers, faster, heat_of_finisher)
     == newcomers.map(newcomer => model.standing_of(runners + [newcomer], runners.size))
 }
 
@@ -73,9 +69,7 @@ test "`group` only sees rankable entries, and `compare` only those of one group"
   expect_groups_kept_apart(runners, newcomers)
 }
 
-test "groups are kept apart in a crowd" {
-  expect_groups_kept_apart(model.crowd(4, 500), model.crowd(5, 60))
-}
+test "groups are kept apart in a crowd" { expect_groups_kept_apart(crowd(4, 500), crowd(5, 60)) }
 
 // The tens digit is the group. The twenties have no order among them, and the others do.
 fn tens(number: Int) -> Int { number / 10 }

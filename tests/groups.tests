@@ -1,12 +1,13 @@
 import ranking { Convention, Rank, Standing, lower_wins }
-import ./helpers/model { Runner }
+import ./helpers/model
+import ./helpers/runners { Runner, crowd, faster }
 
 fn by_heat(runners: [Runner]) -> List<Standing?> {
-  ranking.standings(runners, (a, b) => lower_wins(a.seconds, b.seconds), group: it => it.heat)
+  ranking.standings(runners, faster, group: it => it.heat)
 }
 
 fn ranks_by_heat(runners: [Runner], convention: Convention) -> List<Rank?> {
-  ranking.ranks(runners, (a, b) => lower_wins(a.seconds, b.seconds), convention, it => it.heat)
+  ranking.ranks(runners, faster, convention, it => it.heat)
 }
 
 data Pupil { class: Text?, mark: Int? }
@@ -36,7 +37,7 @@ test "standings match the plain model" (runners: List<Runner>) {
 }
 
 test "standings match the plain model in a crowd" {
-  runners = model.crowd(each(1, 2, 3), 500)
+  runners = crowd(each(1, 2, 3), 500)
   expect by_heat(runners) == List.filled_by(runners.size, i => model.standing_of(runners, i))
 }
 

@@ -1,5 +1,6 @@
 import ranking { Comparison, Convention, InconsistentComparison, Rank, Standing, lower_wins }
-import ./helpers/model { Runner }
+import ./helpers/model
+import ./helpers/runners { Runner, crowd, faster }
 
 fn would_rank(times: [Int?], newcomers: [Int?], convention: Convention) -> List<Rank?> {
   ranking.newcomer_ranks(times, newcomers, (a, b) => lower_wins(a, b), convention)
@@ -45,8 +46,6 @@ test "a newcomer may join, trail or lead a large group that's all one tie" {
   expect would_rank(List.filled(100, some(5)), [5, 6, 4], :fractional) == [51, 101, 1]
 }
 
-fn faster(a: Runner, b: Runner) -> Comparison { lower_wins(a.seconds, b.seconds) }
-
 test "a newcomer is told the rank that `ranks` gives it once it's added" (
   runners: List<Runner>,
   newcomers: List<Runner>,
@@ -71,7 +70,7 @@ test "a newcomer stands where it would if it were added" (
 }
 
 test "a newcomer stands where it would in a crowd" {
-  expect_real_standings(model.crowd(1, 500), model.crowd(2, 60))
+  expect_real_standings(crowd(1, 500), crowd(2, 60))
 }
 
 test "a newcomer that can't be compared with an entry is refused" {

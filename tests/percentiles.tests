@@ -1,5 +1,6 @@
 import ranking { PercentileRule, Standing, higher_wins, lower_wins }
-import ./helpers/model { Runner }
+import ./helpers/model
+import ./helpers/runners { Runner, faster }
 
 fn percentiles(marks: [Int?], rule: PercentileRule) -> List<F64?> {
   ranking.percentiles(marks, (a, b) => higher_wins(a, b), rule)
@@ -33,8 +34,7 @@ test "a percentile is the share of the heat that the rule counts" (
   runners: List<Runner>,
   rule: PercentileRule,
 ) {
-  found =
-    ranking.percentiles(runners, (a, b) => lower_wins(a.seconds, b.seconds), rule, it => it.heat)
+  found = ranking.percentiles(runners, faster, rule, it => it.heat)
   for index, runner in runners {
     own = runner.seconds else {
       expect found[index] is none

@@ -1,34 +1,10 @@
-// Compares prizes with a slow, plain version that hands out one place at a time, and checks what
-// the caller's functions are asked about.
+// Pays generated runners, compares that with the plain model, and checks what the caller's
+// functions are asked about.
 
 import random
-import ranking { Comparison, OddUnitRule, Unpaid, lower_wins }
-import ./helpers/model { Heat, Seconds }
-
-data Racer { heat: Heat, seconds: Seconds?, is_guest: Bool }
-
-fn amount_due(racers: [Racer], index: Size, list: [Int], odd_units: OddUnitRule) -> Int? {
-  racer = racers[index]
-  own_time = try racer.seconds
-  if racer.is_guest { return 0 }
-
-  times =
-    racers.filter(it => it.heat == racer.heat and not it.is_guest).filter_map(it => it.seconds)
-  var pool = 0, last_prize = 0
-  for place, time in times.sorted() {
-    if time == own_time {
-      last_prize = list.get(place) else 0
-      pool += last_prize
-    }
-  }
-
-  tie = List.filled_by(racers.size, other => other).filter(other => racers[other] == racer)
-  even = pool / tie.size
-  if odd_units is :coin(coin) { return max(last_prize, even - even % coin) }
-
-  lucky = tie.first_items(pool - even * tie.size)
-  if odd_units == :spread and lucky.has(index) { even + 1 } else { even }
-}
+import ranking { OddUnitRule, Payout, Unpaid }
+import ./helpers/model { amount_due }
+import ./helpers/runners { Heat, Runner, Seconds, crowd, faster }
 
 // Makes a good list for each heat. Small amounts often repeat, and large ones near the limit.
 fn draw_lists(seed: u64, max_size: Int) -> List<List<Int>> {
@@ -39,28 +15,23 @@ fn draw_lists(seed: u64, max_size: Int) -> List<List<Int>> {
   })
 }
 
-fn faster(a: Racer, b: Racer) -> Comparison {
-  if a.heat != b.heat { panic("entries of two groups were compared") }
-  lower_wins(a.seconds, b.seconds)
-}
-
 // Returns the heats that have a finisher, in the order of their first ones.
-fn heats_of(racers: [Racer]) -> List<Heat> {
+fn heats_of(runners: [Runner]) -> List<Heat> {
   var heats = List<Heat>()
-  for racer in racers {
-    if racer.seconds is not none { heats.push_unique(racer.heat) }
+  for runner in runners {
+    if runner.seconds is not none { heats.push_unique(runner.heat) }
   }
 
   heats
 }
 
-fn is_eligible_in(heats: [Heat], racer: Racer) -> Bool {
-  if racer.seconds is none { panic("`is_eligible` was asked about an unrankable entry") }
-  if not heats.has(racer.heat) {
+fn is_eligible_in(heats: [Heat], runner: Runner) -> Bool {
+  if runner.seconds is none { panic("`is_eligible` was asked about an unrankable entry") }
+  if not heats.has(runner.heat) {
     panic("`is_eligible` was asked about a group that nobody joins")
   }
 
-  not racer.is_guest
+  not runner.is_guest
 }
 
 fn ask_for(heat: Heat, lists: [List<Int>], edit asked: List<Heat>) -> List<Int> {
@@ -68,11 +39,11 @@ fn ask_for(heat: Heat, lists: [List<Int>], edit asked: List<Heat>) -> List<Int> 
   lists[heat]
 }
 
-fn expect_amounts_due(racers: [Racer], lists: [List<Int>], odd_units: OddUnitRule) {
-  heats = heats_of(racers)
+fn expect_amounts_due(runners: [Runner], lists: [List<Int>], odd_units: OddUnitRule) {
+  heats = heats_of(runners)
   var asked = List<Heat>()
   payout = ranking.prizes(
-    racers,
+    runners,
     faster,
     heat => ask_for(heat, lists, edit asked),
     odd_units,
@@ -80,9 +51,9 @@ fn expect_amounts_due(racers: [Racer], lists: [List<Int>], odd_units: OddUnitRul
     it => is_eligible_in(heats, it),
   )
 
-  due = List.filled_by(racers.size, i => amount_due(racers, i, lists[racers[i].heat], odd_units))
+  due = List.filled_by(runners.size, i => amount_due(runners, i, lists[runners[i].heat], odd_units))
   var left = lists.map(list => list.sum())
-  for index, racer in racers { left[racer.heat] -= due[index] else 0 }
+  for index, runner in runners { left[runner.heat] -= due[index] else 0 }
 
   expect payout.amounts == due
   expect payout.unpaid == heats.map(heat => Unpaid { key: heat, amount: left[heat] })
@@ -90,15 +61,15 @@ fn expect_amounts_due(racers: [Racer], lists: [List<Int>], odd_units: OddUnitRul
 }
 
 fn expect_newcomers_told_their_due(
-  racers: [Racer],
-  newcomers: [Racer],
+  runners: [Runner],
+  newcomers: [Runner],
   lists: [List<Int>],
   odd_units: OddUnitRule,
 ) {
   heats = heats_of(newcomers)
   var asked = List<Heat>()
   told = ranking.newcomer_prizes(
-    racers,
+    runners,
     newcomers,
     faster,
     heat => ask_for(heat, lists, edit asked),
@@ -108,53 +79,52 @@ fn expect_newcomers_told_their_due(
   )
 
   expect told
-    == newcomers.map(it => amount_due(racers + [it], racers.size, lists[it.heat], odd_units))
+    == newcomers.map(it => amount_due(runners + [it], runners.size, lists[it.heat], odd_units))
   expect asked == heats
 }
 
 test "entries and newcomers get what the plain version gives them" (
-  racers: List<Racer>,
-  newcomers: List<Racer>,
+  runners: List<Runner>,
+  newcomers: List<Runner>,
   seed: u64,
   odd_units: OddUnitRule,
 ) {
   lists = draw_lists(seed, 6)
-  expect_amounts_due(racers, lists, odd_units)
-  expect_newcomers_told_their_due(racers, newcomers, lists, odd_units)
-}
-
-fn crowd(size: Size, edit rng: random.Rng) -> List<Racer> {
-  List.filled_by(size, _ => Racer {
-    heat: rng.below(3),
-    seconds: Seconds.of(rng.below(7)),
-    is_guest: rng.below(4) == 0,
-  })
+  expect_amounts_due(runners, lists, odd_units)
+  expect_newcomers_told_their_due(runners, newcomers, lists, odd_units)
 }
 
 test "they do in a crowd too, whether the lists are shorter than the groups or longer" {
   seed = u64(each(0..8))
-  var rng = random.new(seed)
-  racers = crowd(each(30, 400), edit rng)
-  lists = draw_lists(seed, racers.size / 2)
+  runners = crowd(seed, each(30, 400))
+  lists = draw_lists(seed, runners.size / 2)
   odd_units: OddUnitRule = each(:equal, :spread, :coin(2), :coin(100), :coin(10.pow(15)))
-  expect_amounts_due(racers, lists, odd_units)
-  expect_newcomers_told_their_due(racers, crowd(40, edit rng), lists, odd_units)
+  expect_amounts_due(runners, lists, odd_units)
+  expect_newcomers_told_their_due(runners, crowd(seed + 8, 40), lists, odd_units)
 }
 
-test "a coin of 1 pays what `equal` does" (racers: List<Racer>, newcomers: List<Racer>, seed: u64) {
+fn payout_of(runners: [Runner], lists: [List<Int>], odd_units: OddUnitRule) -> Payout<Heat> {
+  ranking.prizes(
+    runners,
+    faster,
+    heat => lists[heat],
+    odd_units,
+    it => it.heat,
+    it => not it.is_guest,
+  )
+}
+
+test "a coin of 1 pays what `equal` does" (
+  runners: List<Runner>,
+  newcomers: List<Runner>,
+  seed: u64,
+) {
   lists = draw_lists(seed, 6)
   answers = [OddUnitRule.equal, :coin(1)].map(
     rule => (
-      ranking.prizes(
-        racers,
-        faster,
-        heat => lists[heat],
-        rule,
-        it => it.heat,
-        it => not it.is_guest,
-      ),
+      payout_of(runners, lists, rule),
       ranking.newcomer_prizes(
-        racers,
+        runners,
         newcomers,
         faster,
         heat => lists[heat],
@@ -167,22 +137,15 @@ test "a coin of 1 pays what `equal` does" (racers: List<Racer>, newcomers: List<
   expect answers[0] == answers[1]
 }
 
-test "under any coin, a faster racer is never paid less, and equal ones are paid the same" (
-  racers: List<Racer>,
+test "under any coin, a faster runner is never paid less, and equal ones are paid the same" (
+  runners: List<Runner>,
   seed: u64,
 ) {
   lists = draw_lists(seed, 6)
   coin: ranking.Coin = each(2, 100, 10.pow(17))
-  amounts = ranking.prizes(
-    racers,
-    faster,
-    heat => lists[heat],
-    :coin(coin),
-    it => it.heat,
-    it => not it.is_guest,
-  ).amounts
-  for i, a in racers {
-    for j, b in racers {
+  amounts = payout_of(runners, lists, :coin(coin)).amounts
+  for i, a in runners {
+    for j, b in runners {
       if a.heat != b.heat or a.is_guest or b.is_guest { continue }
       (some(a_amount), some(b_amount)) = (amounts[i], amounts[j]) else continue
       if faster(a, b) == :better { expect a_amount >= b_amount }
@@ -191,27 +154,19 @@ test "under any coin, a faster racer is never paid less, and equal ones are paid
   }
 }
 
-fn amounts_of(racers: [Racer], lists: [List<Int>], odd_units: OddUnitRule) -> List<Int?> {
-  ranking.prizes(
-    racers,
-    faster,
-    heat => lists[heat],
-    odd_units,
-    it => it.heat,
-    it => not it.is_guest,
-  ).amounts
-}
-
-test "under any rule, a racer who gets faster is never paid less" (racers: List<Racer>, seed: u64) {
+test "under any rule, a runner who gets faster is never paid less" (
+  runners: List<Runner>,
+  seed: u64,
+) {
   lists = draw_lists(seed, 6)
   odd_units: OddUnitRule = each(:equal, :spread, :coin(2), :coin(300), :coin(10.pow(17)))
-  before = amounts_of(racers, lists, odd_units)
-  for index, racer in racers {
-    (some(own_time), some(was_paid)) = (racer.seconds, before[index]) else continue
+  before = payout_of(runners, lists, odd_units).amounts
+  for index, runner in runners {
+    (some(own_time), some(was_paid)) = (runner.seconds, before[index]) else continue
     for time in 0..own_time {
-      var improved = copy racers
+      var improved = copy runners
       improved[index].seconds = Seconds.of(time)
-      expect amounts_of(improved, lists, odd_units)[index] is some(paid) and paid >= was_paid
+      expect payout_of(improved, lists, odd_units).amounts[index] is some(paid) and paid >= was_paid
     }
   }
 }

@@ -1,5 +1,5 @@
 import ranking { TierCount, TieRule, lower_wins }
-import ./helpers/model { Runner }
+import ./helpers/runners { Runner, faster }
 
 fn tiers(times: [Int?], count: TierCount, ties: TieRule) -> List<Int?> {
   ranking.tiers(times, (a, b) => lower_wins(a, b), count, ties)
@@ -50,8 +50,7 @@ test "faster runners get no worse a tier, and only `split` parts equal ones" (
   count: FewTiers,
   ties: TieRule,
 ) {
-  found =
-    ranking.tiers(runners, (a, b) => lower_wins(a.seconds, b.seconds), count, ties, it => it.heat)
+  found = ranking.tiers(runners, faster, count, ties, it => it.heat)
   for i, a in runners {
     for j, b in runners {
       (some(a_time), some(b_time)) = (a.seconds, b.seconds) else continue

@@ -1,13 +1,8 @@
 // A slow, plain version of the package, which counts in place of sorting and calls none of its
 // code.
 
-import random
-import ranking { Comparison, Standing }
-
-// There are few heats and times, so that generated runners often meet and tie.
-pub type Heat = Int where 0 <= it <= 2
-pub type Seconds = Int where 0 <= it <= 5
-pub data Runner { heat: Heat, seconds: Seconds? }
+import ranking { Comparison, OddUnitRule, Standing }
+import ./runners { Heat, Runner, Seconds }
 
 // Returns the times of the runners in a heat who have one.
 pub fn times_in(runners: [Runner], heat: Heat) -> List<Seconds> {
@@ -27,10 +22,28 @@ pub fn standing_of(runners: [Runner], index: Size) -> Standing? {
   }
 }
 
-// Makes a field that's longer than a generated list, since short lists are sorted another way.
-pub fn crowd(seed: u64, size: Size) -> List<Runner> {
-  var rng = random.new(seed)
-  List.filled_by(size, _ => Runner { heat: rng.below(3), seconds: Seconds.of(rng.below(7)) })
+// Hands out the prizes one place at a time.
+pub fn amount_due(runners: [Runner], index: Size, list: [Int], odd_units: OddUnitRule) -> Int? {
+  runner = runners[index]
+  own_time = try runner.seconds
+  if runner.is_guest { return 0 }
+
+  times =
+    runners.filter(it => it.heat == runner.heat and not it.is_guest).filter_map(it => it.seconds)
+  var pool = 0, last_prize = 0
+  for place, time in times.sorted() {
+    if time == own_time {
+      last_prize = list.get(place) else 0
+      pool += last_prize
+    }
+  }
+
+  tie = List.filled_by(runners.size, other => other).filter(other => runners[other] == runner)
+  even = pool / tie.size
+  if odd_units is :coin(coin) { return max(last_prize, even - even % coin) }
+
+  lucky = tie.first_items(pool - even * tie.size)
+  if odd_units == :spread and lucky.has(index) { even + 1 } else { even }
 }
 
 // Tries to put the entries in one order that agrees with every pair, by taking off the unbeaten
