@@ -3,7 +3,7 @@
 
 import random
 import ranking { BadPrizeList, Comparison, InconsistentComparison, lower_wins }
-import ./helpers/model
+import ../helpers/model
 
 // The entries are the numbers from 0, so each is its own index.
 data Season { results: List<List<Comparison>>, groups: List<Int> }

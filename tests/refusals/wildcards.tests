@@ -2,7 +2,7 @@
 
 import random
 import ranking { Comparison, InconsistentComparison, Rank, lower_wins }
-import ./helpers/comparisons { counted, expect_refused }
+import ../helpers/comparisons { counted, expect_refused }
 
 const nan: F64 = 0.0 / 0.0
 

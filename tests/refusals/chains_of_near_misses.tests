@@ -2,7 +2,7 @@
 // `within_one` is inconsistent.
 
 import ranking { BadPrizeList, InconsistentComparison }
-import ./helpers/comparisons { far_apart, within_one }
+import ../helpers/comparisons { far_apart, within_one }
 
 test "a chain of near misses is refused if it's passed in order" {
   scores: List<Int?> = each([1, 2, 3], [3, 2, 1])

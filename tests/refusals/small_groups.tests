@@ -2,8 +2,8 @@
 // any size by `check_consistent`.
 
 import ranking { Comparison, InconsistentComparison, higher_wins, lower_wins }
-import ./helpers/comparisons { counted, expect_inconsistent, far_apart, within_one }
-import ./helpers/golf
+import ../helpers/comparisons { counted, expect_inconsistent, far_apart, within_one }
+import ../helpers/golf
 
 table Team | points: Int {
   a        | 6
