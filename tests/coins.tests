@@ -1,7 +1,7 @@
 import ranking { Coin }
 import ./helpers/golf { Golfer, amateur, lower, pro, pros, share_out }
 
-fn would_get(golfers: [Golfer], newcomers: [Golfer], list: [Int], coin: Coin) -> List<Int?> {
+fn told_in_coins(golfers: [Golfer], newcomers: [Golfer], list: [Int], coin: Coin) -> List<Int?> {
   ranking.newcomer_prizes(
     golfers,
     newcomers,
@@ -52,7 +52,7 @@ test "what's cut off counts in its own group's unpaid amount" {
 test "a newcomer's amount is only rounded if it would tie" {
   golfers = pros([70, 68, 70, none, 72, 75])
   newcomers = pros([67, 68, 70, 71, 72]) + [amateur(60), pro(none)]
-  expect would_get(golfers, newcomers, [1005, 600, 431, 203], 10)
+  expect told_in_coins(golfers, newcomers, [1005, 600, 431, 203], 10)
     == [1005, 800, 410, 203, 100, 0, none]
 }
 
@@ -100,9 +100,9 @@ test "a last place that's past the end of the list doesn't hold a share up" {
 }
 
 test "a newcomer's share is held up by the last place that its tie would cover" {
-  expect would_get(pros([1, 2]), pros([0, 1, 2, 3]) + [amateur(2)], [1000, 750, 625], 500)
+  expect told_in_coins(pros([1, 2]), pros([0, 1, 2, 3]) + [amateur(2)], [1000, 750, 625], 500)
     == [1000, 750, 625, 625, 0]
-  expect would_get(pros([1, 2, 3]), pros([0, 1, 2, 3, 4]), [19, 18, 17, 16], 10)
+  expect told_in_coins(pros([1, 2, 3]), pros([0, 1, 2, 3, 4]), [19, 18, 17, 16], 10)
     == [19, 18, 17, 16, 16]
 }
 

@@ -1,4 +1,4 @@
-import ranking { Convention, Rank, Standing, lower_wins }
+import ranking { Convention, Rank, Standing }
 import ./helpers/model
 import ./helpers/runners { Runner, crowd, faster }
 

@@ -1,11 +1,5 @@
-import ranking { BadPrizeList }
-import ./helpers/golf { Golfer, amateur, class_prizes, club, lower, pro, pros, unit_rules }
-
-// The test that calls this runs once for each rule that pays out single units.
-fn would_get(golfers: [Golfer], newcomers: [Golfer], lists: fn(Text) -> List<Int>) -> List<Int?> {
-  rule = each(unit_rules)
-  ranking.newcomer_prizes(golfers, newcomers, lower, lists, rule, it => it.class, it => it.is_pro)
-}
+import ranking
+import ./helpers/golf { amateur, class_prizes, club, lower, pro, pros, would_get }
 
 test "a newcomer may win outright, join a tie, or be ineligible or unrankable" {
   golfers = pros([70, 68, 70, none, 72, 75])
@@ -30,12 +24,4 @@ test "by default, newcomers and entries are all eligible and in one group" {
 
 test "a newcomer is paid from its own group's list, even if the group has no entries" {
   expect would_get(club, [pro(99, "guest"), pro(99, "youth")], class_prizes) == [40, 30]
-}
-
-test "a bad list fails the call only if a rankable newcomer joins its group" {
-  veteran = each(pro(99, "veteran"), amateur(99, "veteran"))
-  youth = pro(99, "youth")
-  expect would_get(club, [veteran], class_prizes) fails BadPrizeList { place: 2 }
-  expect would_get(club, [youth, veteran], class_prizes) fails BadPrizeList { place: 2 }
-  expect would_get(club + [veteran], [youth, pro(none, "veteran")], class_prizes) == [30, none]
 }

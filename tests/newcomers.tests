@@ -1,4 +1,4 @@
-import ranking { Comparison, Convention, InconsistentComparison, Rank, Standing, lower_wins }
+import ranking { Convention, Rank, lower_wins }
 import ./helpers/model
 import ./helpers/runners { Runner, crowd, faster }
 
@@ -71,20 +71,4 @@ test "a newcomer stands where it would if it were added" (
 
 test "a newcomer stands where it would in a crowd" {
   expect_real_standings(crowd(1, 500), crowd(2, 60))
-}
-
-test "a newcomer that can't be compared with an entry is refused" {
-  expect ranking.newcomer_standings([1], [1, 2], (a, b) => if a == b {
-    :tied
-  } else {
-    :incomparable
-  }) fails InconsistentComparison { first: 0, second: 2 }
-}
-
-test "a newcomer that beats itself is refused" {
-  expect ranking.newcomer_standings(
-    List<Int>(),
-    [1],
-    (_, _) => :better,
-  ) fails InconsistentComparison { first: 0, second: 0 }
 }

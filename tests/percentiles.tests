@@ -1,4 +1,4 @@
-import ranking { PercentileRule, Standing, higher_wins, lower_wins }
+import ranking { PercentileRule, Standing, higher_wins }
 import ./helpers/model
 import ./helpers/runners { Runner, faster }
 

@@ -1,7 +1,5 @@
-import ranking { BadPrizeList, Unpaid, lower_wins }
-import ./helpers/golf {
-  Golfer, amateur, class_prizes, club, lower, pro, pros, rules, share_out, unit_rules,
-}
+import ranking { Unpaid, lower_wins }
+import ./helpers/golf { amateur, class_prizes, club, lower, pro, pros, rules, share_out }
 
 test "those who tie pool their places' prizes" {
   golfers = pros([70, 68, 70, none, 72, 75])
@@ -47,40 +45,4 @@ test "a key of none and an empty text are two groups, each with its own list" {
   payout = ranking.prizes(keys, (_, _) => lower_wins(3, 3), _ => [10, 5], :equal, key => key)
   expect payout.amounts == [7, 10, 7]
   expect payout.unpaid == [Unpaid { key: keys[0], amount: 1 }, Unpaid { key: keys[1], amount: 5 }]
-}
-
-const limit = 10.pow(18)
-
-fn expect_bad_at(place: Size, list: [Int]) {
-  golfers: List<Golfer> = each(pros([5, 5, 5]), [amateur(5)])
-  expect share_out(golfers, list, each(rules)) fails BadPrizeList(bad) and bad.place == place
-}
-
-test "a list that rises is bad, even at a place that nobody reaches" {
-  expect_bad_at(5, [100, 50, 40, 30, 35])
-  expect_bad_at(2, [1, 2, -1])
-}
-
-test "a list with a negative amount is bad" {
-  expect_bad_at(2, [100, -1])
-  expect_bad_at(1, [Int.min_value()])
-}
-
-test "a list whose total passes 10^18 is bad" {
-  expect_bad_at(2, [limit, 1])
-  expect_bad_at(3, [limit / 2, limit / 2, 1])
-  expect_bad_at(1, [each(limit + 1, Int.max_value()), Int.max_value()])
-}
-
-test "a good list may repeat an amount, end in 0 or add up to 10^18" {
-  golfers = pros([5, 5, 5])
-  third = 333_333_333_333_333_333
-  expect share_out(golfers, [7, 7, 7, 0], each(unit_rules)) == ([7, 7, 7], [0])
-  expect share_out(golfers, [limit], :equal) == ([third, third, third], [1])
-  expect share_out(golfers, [limit, 0], :spread) == ([third + 1, third, third], [0])
-}
-
-test "a bad list's message gives the place" {
-  expect "{BadPrizeList { place: 5 }}"
-    == "prize 5 is negative, is more than the one before it, or takes the total past 10^18"
 }

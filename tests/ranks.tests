@@ -1,4 +1,4 @@
-import ranking { Convention, InconsistentComparison, Rank, higher_wins, lower_wins }
+import ranking { Convention, Rank, higher_wins, lower_wins }
 
 fn race(times: [F64?], convention: Convention) -> List<Rank?> {
   ranking.ranks(times, (a, b) => lower_wins(a, b), convention)
@@ -47,30 +47,3 @@ test "a second score breaks some ties" {
 
   expect ranks == [2, 1, 4, 2]
 }
-
-test "a comparison that never ties is refused" {
-  expect ranking.standings([5, 5], (a, b) => if a < b {
-    :better
-  } else {
-    :worse
-  }) fails InconsistentComparison { first: 0, second: 0 }
-}
-
-test "an entry that loses to itself is refused, wherever it stands" {
-  expect ranking.standings([1, 2], (a, b) => if a == 2 {
-    :worse
-  } else {
-    lower_wins(a, b)
-  }) fails InconsistentComparison { first: 1, second: 1 }
-}
-
-test "rankable entries that can't be compared with each other are refused" {
-  expect ranking.standings([1, 2], (a, b) => if a == b {
-    :tied
-  } else {
-    :incomparable
-  }) fails InconsistentComparison { first: 0, second: 1 }
-}
-
-expect "{InconsistentComparison { first: 3, second: 8 }}"
-  == "the comparison gives no consistent order to entries 3 and 8"

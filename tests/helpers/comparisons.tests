@@ -11,6 +11,12 @@ pub fn within_one(first: Int?, second: Int?) -> Comparison {
 // Returns 10, 20, 30 and so on, which make a group large and are within one of no small score.
 pub fn far_apart(count: Size) -> List<Int?> { List.filled_by(count, i => some(10 * (i + 1))) }
 
+// Returns `count` rankable scores, with a chain that the quick checks miss, and five missing ones.
+pub fn hidden_chain(count: Size) -> List<Int?> {
+  chain: List<Int?> = [2, 1, 3]
+  chain + far_apart(count - 3) + List<Int?>.filled(5, none)
+}
+
 // Passes a comparison's answer on, and counts it.
 pub fn counted(answer: Comparison, edit asked: Int) -> Comparison {
   asked += 1

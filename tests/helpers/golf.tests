@@ -48,3 +48,13 @@ pub fn class_prizes(class: Text) -> List<Int> {
     else => panic("there's no such class")
   }
 }
+
+// The test that calls this runs once for each rule that pays out single units.
+pub fn would_get(
+  golfers: [Golfer],
+  newcomers: [Golfer],
+  lists: fn(Text) -> List<Int>,
+) -> List<Int?> {
+  rule = each(unit_rules)
+  ranking.newcomer_prizes(golfers, newcomers, lower, lists, rule, it => it.class, it => it.is_pro)
+}

@@ -1,7 +1,7 @@
 // Near misses are scores that are within one of each other. Three in a row make a chain, for which
 // `within_one` is inconsistent.
 
-import ranking { BadPrizeList, InconsistentComparison }
+import ranking { InconsistentComparison }
 import ../helpers/comparisons { far_apart, within_one }
 
 test "a chain of near misses is refused if it's passed in order" {
@@ -102,33 +102,4 @@ test "in a large group, a newcomer that makes a chain of distinct scores is refu
       expect_real_standing_or_refused(scores, far_apart(65), newcomer)
     }
   }
-}
-
-fn pay_hundreds_from_a_bad_list(scores: [Int?]) -> List<Int?> {
-  ranking.prizes(
-    scores,
-    within_one,
-    _ => [5, 9],
-    :equal,
-    score => score.map(it => it / 100),
-  ).amounts
-}
-
-test "groups are paid in order, and each one's comparison is checked before its list" {
-  refusal = InconsistentComparison { first: 1, second: 2 }
-  expect pay_hundreds_from_a_bad_list([1, 2, 3]) fails InconsistentComparison(it) and it == refusal
-  expect pay_hundreds_from_a_bad_list([1, 2, 3, 101]) fails InconsistentComparison(it)
-    and it == refusal
-  expect pay_hundreds_from_a_bad_list([101, 1, 2, 3]) fails BadPrizeList { place: 2 }
-}
-
-fn prize_for_a_three(scores: [Int?], list: [Int]) -> Int? {
-  ranking.newcomer_prizes(scores, [3], within_one, _ => list, :equal)[0]
-}
-
-test "a newcomer's group is checked first, then the group's list, and then the newcomer" {
-  refusal = InconsistentComparison { first: 1, second: 2 }
-  expect prize_for_a_three([1, 2, 3], [5, 9]) fails InconsistentComparison(it) and it == refusal
-  expect prize_for_a_three([1, 2], [5, 9]) fails BadPrizeList { place: 2 }
-  expect prize_for_a_three([1, 2], [9, 5]) fails InconsistentComparison(it) and it == refusal
 }

@@ -1,5 +1,5 @@
 // In a group of more than 64, an entry or a newcomer is only checked against a few others. Each
-// case here gets one answer wrong, which just one of those checks can see.
+// slip here gets one answer wrong, which just one of those checks can see.
 
 import ranking { Comparison, InconsistentComparison, lower_wins }
 
@@ -74,4 +74,15 @@ test "in a large group, a newcomer has to agree with both ends of each tie aroun
     Slip { first: 205, second: entry, answer },
     refusal_naming(entry, 205),
   )
+}
+
+fn head_to_head(a: Int, b: Int) -> Comparison {
+  if max(a, b) > 2 { return lower_wins(a, b) }
+  if a == b { :tied } else if (a + 1) % 3 == b { :better } else { :worse }
+}
+
+// README.md warns of this. Each beats the next, so no check of neighbors can see the circle.
+test "three teams that beat each other in a circle aren't noticed among 65" {
+  expect ranking.ranks(List.filled_by(65, team => team), head_to_head, :competition)[..3]
+    == [1, 2, 3]
 }

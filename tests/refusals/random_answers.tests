@@ -1,5 +1,5 @@
-// A comparison may be wrong in any way at all. The call then answers or is refused, and never
-// panics.
+// A comparison may change its mind, or answer at random. The call then answers or is refused, and
+// never panics.
 
 import random
 import ranking { Comparison, Standing, lower_wins }
@@ -96,31 +96,4 @@ test "a comparison and a test of eligibility that answer at random never overspe
   }
 
   expect 0 < refused < 500
-}
-
-// The newcomer, which is -1, does as the table says against the score at each index, and they do
-// as it says against the newcomer. The two needn't agree.
-fn by_table(a: Int, b: Int, outcomes: [(Comparison, Comparison)]) -> Comparison {
-  if (a < 0) == (b < 0) { lower_wins(a, b) } else if a < 0 { outcomes[b].0 } else { outcomes[a].1 }
-}
-
-test "whatever is said of a newcomer, it's never told one standing and then given another" {
-  scores: List<Int> = each([0, 0], [0, 1], [1, 0])
-  outcomes = List.filled_by(2, _ => (each(Comparison.all), each(Comparison.all)))
-  {
-    told = ranking.newcomer_standings(scores, [-1], (a, b) => by_table(a, b, outcomes))
-    real = ranking.standings(scores + [-1], (a, b) => by_table(a, b, outcomes))
-    expect told[0] == real[scores.size]
-  } catch _ {}
-}
-
-// README.md warns of this. Each beats the next, so no check of neighbors can see the circle.
-test "three teams that beat each other in a circle aren't noticed among 65" {
-  expect ranking.ranks(List.filled_by(65, team => team), head_to_head, :competition)[..3]
-    == [1, 2, 3]
-}
-
-fn head_to_head(a: Int, b: Int) -> Comparison {
-  if max(a, b) > 2 { return lower_wins(a, b) }
-  if a == b { :tied } else if (a + 1) % 3 == b { :better } else { :worse }
 }

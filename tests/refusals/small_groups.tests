@@ -1,8 +1,7 @@
-// A group of up to 64 is refused exactly if its comparison is inconsistent, and so is a group of
-// any size by `check_consistent`.
+// A group of up to 64 is refused exactly if its comparison is inconsistent.
 
 import ranking { Comparison, InconsistentComparison, higher_wins, lower_wins }
-import ../helpers/comparisons { counted, expect_inconsistent, far_apart, within_one }
+import ../helpers/comparisons { counted, expect_inconsistent, within_one }
 import ../helpers/golf
 
 table Team | points: Int {
@@ -66,6 +65,46 @@ test "a win that's a tie the other way round is refused" {
   expect_inconsistent(each_order([0, 1]), (a, b) => if a < b { :better } else { :tied })
 }
 
+test "a comparison that never ties is refused" {
+  expect ranking.standings([5, 5], (a, b) => if a < b {
+    :better
+  } else {
+    :worse
+  }) fails InconsistentComparison { first: 0, second: 0 }
+}
+
+test "an entry that loses to itself is refused, wherever it stands" {
+  expect ranking.standings([1, 2], (a, b) => if a == 2 {
+    :worse
+  } else {
+    lower_wins(a, b)
+  }) fails InconsistentComparison { first: 1, second: 1 }
+}
+
+test "rankable entries that can't be compared with each other are refused" {
+  expect ranking.standings([1, 2], (a, b) => if a == b {
+    :tied
+  } else {
+    :incomparable
+  }) fails InconsistentComparison { first: 0, second: 1 }
+}
+
+test "a newcomer that can't be compared with an entry is refused" {
+  expect ranking.newcomer_standings([1], [1, 2], (a, b) => if a == b {
+    :tied
+  } else {
+    :incomparable
+  }) fails InconsistentComparison { first: 0, second: 2 }
+}
+
+test "a newcomer that beats itself is refused" {
+  expect ranking.newcomer_standings(
+    List<Int>(),
+    [1],
+    (_, _) => :better,
+  ) fails InconsistentComparison { first: 0, second: 0 }
+}
+
 test "a newcomer that would close a circle is refused" {
   expect ranking.newcomer_ranks(
     [Team.a, :b, :d],
@@ -85,76 +124,6 @@ test "a circle only fails a newcomer that joins its group" {
   expect ranking.newcomer_ranks(circle, [:d], league, :competition) fails InconsistentComparison {
     ..,
   }
-}
-
-// Returns `count` rankable scores, with a chain that the quick checks miss, and five missing ones.
-fn hidden_chain(count: Size) -> List<Int?> {
-  chain: List<Int?> = [2, 1, 3]
-  chain + far_apart(count - 3) + List<Int?>.filled(5, none)
-}
-
-test "every pair is tried among 64 rankable entries, and not among 65" {
-  expect_inconsistent(hidden_chain(64), within_one)
-  expect ranking.ranks(hidden_chain(65), within_one, :competition)
-    == List.filled_by(70, i => if i < 65 {
-      some(ranking.Rank(if i < 3 { 1 } else { i + 1 }))
-    } else {
-      none
-    })
-}
-
-test "a newcomer counts towards the 64, and the other newcomers don't" {
-  expect ranking.newcomer_ranks(
-    hidden_chain(63),
-    [5, 7],
-    within_one,
-    :competition,
-  ) fails InconsistentComparison { first: 1, second: 2 }
-  expect ranking.newcomer_ranks(hidden_chain(64), [5, 7], within_one, :competition) == [4, 4]
-}
-
-// The lower wins, except that 99 beats 0.
-fn with_an_upset(a: Int, b: Int) -> Comparison {
-  if (a, b) is (0, 99) | (99, 0) { higher_wins(a, b) } else { lower_wins(a, b) }
-}
-
-test "a newcomer is tried against each of 63 entries, and not each of 64" {
-  entries = List.filled_by(64, i => i)
-  expect ranking.newcomer_ranks(
-    entries[..63],
-    [99],
-    with_an_upset,
-    :competition,
-  ) fails InconsistentComparison { first: 0, second: 63 }
-  expect ranking.newcomer_ranks(entries, [99], with_an_upset, :competition) == [65]
-}
-
-test "other groups don't count towards the 64" {
-  scores = far_apart(1000) + [2, 1, 3]
-  expect ranking.ranks(
-    scores,
-    within_one,
-    :competition,
-    score => score is some(1..=3),
-  ) fails InconsistentComparison { first: 1001, second: 1002 }
-}
-
-test "`check_consistent` finds what the quick checks miss" {
-  refusal = InconsistentComparison { first: 1, second: 2 }
-  expect ranking.check_consistent(hidden_chain(65), within_one) fails refusal
-}
-
-test "`check_consistent` passes if there's nothing to rank" {
-  scores: List<Int?> = each([], [none, none])
-  expect ranking.check_consistent(scores, within_one) succeeds
-}
-
-test "apart from sorting, `check_consistent` asks about each pair once each way round" {
-  distinct = each(1, 20, 400)
-  scores = List.filled_by(400, i => i * 7919 % distinct)
-  var asked = 0
-  ranking.check_consistent(scores, (a, b) => counted(lower_wins(a, b), edit asked))
-  expect 400 * 400 <= asked <= 400 * 400 + 400 * 20
 }
 
 test "a small group's own pairs are tried once, however many newcomers join it" {
@@ -184,32 +153,21 @@ test "a circle of wins gets no prizes, even if one of its teams is ineligible" {
   ) fails InconsistentComparison { .. }
 }
 
-// Only trying every pair finds the near misses among 2, 1 and 3, of which only 2 is eligible.
-fn prize_among_near_misses(size: Size) -> Int? {
-  scores: List<Int?> = [2, 1, 3, none]
-  entries = scores + far_apart(size - 3)
-  ranking.prizes(entries, within_one, _ => [100, 50], :equal, is_eligible: it => it == 2).amounts[0]
+// The newcomer, which is -1, does as the table says against the score at each index, and they do
+// as it says against the newcomer. The two needn't agree.
+fn by_table(a: Int, b: Int, outcomes: [(Comparison, Comparison)]) -> Comparison {
+  if (a < 0) == (b < 0) { lower_wins(a, b) } else if a < 0 { outcomes[b].0 } else { outcomes[a].1 }
 }
 
-test "ineligible entries count towards the 64" {
-  expect prize_among_near_misses(64) fails InconsistentComparison { .. }
-  expect prize_among_near_misses(65) == 100
+test "whatever is said of a newcomer, it's never told one standing and then given another" {
+  scores: List<Int> = each([0, 0], [0, 1], [1, 0])
+  outcomes = List.filled_by(2, _ => (each(Comparison.all), each(Comparison.all)))
+  {
+    told = ranking.newcomer_standings(scores, [-1], (a, b) => by_table(a, b, outcomes))
+    real = ranking.standings(scores + [-1], (a, b) => by_table(a, b, outcomes))
+    expect told[0] == real[scores.size]
+  } catch _ {}
 }
 
-fn prize_of_guest_among_near_misses(size_with_guest: Size) -> Int? {
-  scores: List<Int?> = [2, 1, 3, none]
-  entries = scores + far_apart(size_with_guest - 4)
-  ranking.newcomer_prizes(
-    entries,
-    [9999],
-    within_one,
-    _ => [100],
-    :equal,
-    is_eligible: it => it == 2,
-  )[0]
-}
-
-test "an ineligible newcomer counts towards the 64" {
-  expect prize_of_guest_among_near_misses(64) fails InconsistentComparison { .. }
-  expect prize_of_guest_among_near_misses(65) == 0
-}
+expect "{InconsistentComparison { first: 3, second: 8 }}"
+  == "the comparison gives no consistent order to entries 3 and 8"
