@@ -13,8 +13,9 @@ fn main() {
   for groups in [100, size / 64, size] { check_groups(scores, groups) }
   check_newcomers(scores)
   check_newcomers_to_one_tie(scores)
-  for odd_units in [OddUnitRule.equal, :spread] { check_one_pool(odd_units) }
-  check_one_pool_in_coins()
+  check_one_pool(:equal, share: 500_000, lucky: 0, unpaid: 500_000)
+  check_one_pool(:spread, share: 500_000, lucky: 500_000, unpaid: 0)
+  check_one_pool(:coin(300), share: 499_800, lucky: 0, unpaid: 200_500_000)
   check_pairs_in_coins()
   for groups in [1, size / 64, size] { check_prizes_in_groups(scores, groups) }
 
@@ -54,30 +55,19 @@ fn lower(a: Int, b: Int) -> ranking.Comparison { lower_wins(a, b) }
 // Returns the prizes `top`, `top` - 1 and so on, down to 1.
 fn countdown(top: Size) -> List<Int> { List.filled_by(top, place => top - place) }
 
-// Everyone ties, and there's a prize for every place.
-fn check_one_pool(odd_units: OddUnitRule) {
+// Everyone ties, and there's a prize for every place. The first `lucky` entries get an odd unit.
+fn check_one_pool(odd_units: OddUnitRule, share: Int, lucky: Int, unpaid: Int) {
   scores = List.filled(size, 7)
   payout = ranking.prizes(scores, lower, _ => countdown(size), odd_units)
-  lucky = if odd_units == :spread { 500_000 } else { 0 }
-  if payout.amounts != List.filled_by(size, i => some(500_000 + Int(i < lucky)))
-      or payout.unpaid.map(it => it.amount) != [500_000 - lucky] {
+  if payout.amounts != List.filled_by(size, i => some(share + Int(i < lucky)))
+      or payout.unpaid.map(it => it.amount) != [unpaid] {
     panic("wrong prizes under {odd_units}")
   }
 
   told = ranking.newcomer_prizes(scores, scores[..100_000], lower, _ => countdown(size), odd_units)
-  if told != List.filled(100_000, some(500_000)) { panic("wrong prizes for newcomers") }
-}
-
-fn check_one_pool_in_coins() {
-  scores = List.filled(size, 7)
-  payout = ranking.prizes(scores, lower, _ => countdown(size), :coin(300))
-  if payout.amounts != List.filled(size, some(499_800))
-      or payout.unpaid.map(it => it.amount) != [200_500_000] {
-    panic("wrong prizes in coins")
+  if told != List.filled(100_000, some(share)) {
+    panic("wrong prizes for newcomers under {odd_units}")
   }
-
-  told = ranking.newcomer_prizes(scores, scores[..100_000], lower, _ => countdown(size), :coin(300))
-  if told != List.filled(100_000, some(499_800)) { panic("wrong coins for newcomers") }
 }
 
 // The entries tie in pairs, whose shares would round to 0, so each gets the prize of its last
