@@ -4,6 +4,7 @@ part of ranking
 
 // A group that newcomers join. It's lined up once, however many they are.
 type JoinedGroup {
+  // The indexes of its rankable entries, in rising order, which only the claims need.
   members: ProofOnly<List<Int>>,
   lineup: Lineup,
   // Whether `check_outsider` has tried a newcomer against the whole group.
