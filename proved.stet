@@ -425,7 +425,6 @@ pub fn prizes(entries: [Entry], lists: Map<Int, List<Int>>, odd_units: OddUnitRu
     if can_be_paid and are_eligible_rivals(entries, i, j) {
       rivals = members(entries, entries[i].group)
       list = lists.get(entries[i].group) else []
-      ranking.members_are_listed(entries, entries[i].group, compare, group)
       ranking.due_prizes_are_fair(entries, rivals, i, j, list, odd_units, compare, is_eligible)
       ranking.due_prizes_are_fair(entries, rivals, j, i, list, odd_units, compare, is_eligible)
     }

@@ -59,7 +59,6 @@ fn rank_group<Entry>(
 
   lineup = checked_lineup(entries, members, members.size, compare)
   lineup.write_standings(edit standings)
-  proof permutation_has_same_items(lineup.order, members)
   proof if are_listed and have_one_order(entries, members, compare) {
     written_standings_count(entries, members, lineup, standings, compare)
   }

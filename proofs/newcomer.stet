@@ -133,13 +133,6 @@ proof fn members_keep_their_order<Entry: Exact>(
   require are_indexes(members, entries.size), have_one_order(joined, all, compare)
 
   claim have_one_order(entries, members, compare)
-
-  prove every a in members { 0 <= a < entries.size and all.has(a) }
-  prove every a in members {
-    every b in members {
-      between(entries, a, b, compare) == between(joined, a, b, compare)
-    }
-  }
 }
 
 // The newcomer would be the last member of its group, whose other members keep their order.
@@ -316,6 +309,4 @@ proof fn newcomer_keeps_one_order<Entry: Exact>(
   require fits_among(entries, order, newcomer, compare)
 
   claim have_one_order(entries + [newcomer], members + [entries.size], compare)
-
-  prove fits_among(entries, members, newcomer, compare)
 }

@@ -74,6 +74,7 @@ proof fn comes_first<Entry: Exact>(
     some_member_opens_the_tie(entries, members, i, compare)
     worse_has_higher_counts(entries, members, entries[i], entries[j], compare)
   } else if outcome == :tied {
+    // They have as many ahead of them, and the earlier has fewer of the tie before it.
     equals_have_equal_counts(entries, members, i, j, entries[i], entries[j], compare)
   }
 }

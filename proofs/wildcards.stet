@@ -56,13 +56,14 @@ proof fn tried_lineup_is_not_spoiled<Entry: Exact>(
 
   claim not are_spoiled(entries, members, compare)
 
-  permutation_has_same_items(order, members)
   if bounds.size > 2 {
     prove every index in members { not is_wildcard(entries, members, index, compare) }
   } else if order.size > 1 {
     first = order[0]
     last = order[order.size - 1]
     prove first != last
+
+    // Every entry has been seen to tie with both ends.
     prove every index in members {
       between(entries, first, index, compare) == :tied
         and between(entries, index, last, compare) == :tied
